@@ -1,0 +1,41 @@
+// A time of day as the wall shows it, on a 24-hour clock.
+
+pub const minutes_per_day = 24 * 60
+
+pub data Minute { since_midnight: Int } where 0 <= since_midnight < minutes_per_day
+
+pub fn Minute.next(self) -> Minute {
+  Minute { since_midnight: (@since_midnight + 1) % minutes_per_day }
+}
+
+pub fn Minute.digits(self) -> [Int; 4] {
+  (hour, minute) = (@since_midnight / 60, @since_midnight % 60)
+  [hour / 10, hour % 10, minute / 10, minute % 10]
+}
+
+pub Minute is Shown {
+  fn text(self) -> Text {
+    [a, b, c, d] = @digits()
+    "{a}{b}:{c}{d}"
+  }
+}
+
+pub Minute is FromText {
+  misfit = "must be a time from 00:00 to 23:59"
+
+  fn read(text: Str) -> Minute? {
+    (hours, some(minutes)) = text.cut(':') else return none
+    hour = try hours.parse_digits(10)
+    minute = try minutes.parse_digits(10)
+    if hour > 23 or minute > 59 or minutes.size != 2 { return none }
+    Minute { since_midnight: Int(hour * 60 + minute) }
+  }
+}
+
+test "a time reads back" (minute: Minute) { expect Minute.read("{minute}") == minute }
+
+test "midnight follows 23:59" { expect Minute.read("23:59")?.next() == Minute.read("0:00") }
+
+test "other text isn't a time" {
+  expect Minute.read(each("24:00", "12:60", "12:5", "1200", "-1:00", ":00")) is none
+}

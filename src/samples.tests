@@ -1,0 +1,34 @@
+// A small design that the tests share.
+import ./minute { Minute }
+
+// Each digit is one dial, whose first hand points at ten times the digit in degrees. A step is a
+// degree, and a motor can take one in every second tick. It has 24 lines, and no flourish.
+pub const small_wall = """
+  steps 360
+  ticks 100
+  speed 50
+  slack 5
+  hands interchangeable
+  face HH:MM
+  shape a 0 180
+  shape b 10 180
+  shape c 20 180
+  shape d 30 180
+  shape e 40 180
+  shape f 50 180
+  shape g 60 180
+  shape h 70 180
+  shape i 80 180
+  shape j 90 180
+  shape · 225 225
+
+  glyphs 0 1 2 3 4 5 6 7 8 9
+    a b c d e f g h i j
+
+  glyphs :
+    ·
+
+
+  """
+
+pub fn at(time: Str) -> Minute { Minute.read(time) else panic("not a time") }

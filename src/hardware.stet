@@ -33,7 +33,7 @@ pub fn Hardware.pulse_gap(self) -> Count {
 pub fn Hardware.read(design: Outline, grid: Grid) -> Hardware {
   hands = design.only(:hands)
   Hardware {
-    circle: design.whole_number(:steps, 1, max_count),
+    circle: read_circle(design),
     tick_rate: design.whole_number(:ticks, 1, max_count),
     top_speed: design.whole_number(:speed, 1, max_count),
     hands: Hands.from_name(hands.value())
@@ -41,6 +41,8 @@ pub fn Hardware.read(design: Outline, grid: Grid) -> Hardware {
     slack: read_slack(design, grid),
   }
 }
+
+pub fn read_circle(design: Outline) -> Circle { design.whole_number(:steps, 1, max_count) }
 
 fn read_slack(design: Outline, grid: Grid) -> List<Slack> {
   usual = u16(design.whole_number(:slack, 0, max_count))

@@ -1,0 +1,27 @@
+// All that a design file says.
+import ./face { Face, Shape }
+import ./flourish { Flourish, Pose }
+import ./hardware { Hardware }
+import ./minute { Minute }
+import ./outline { Mistake, Outline }
+
+pub data Design { hardware: Hardware, face: Face, flourishes: List<Flourish> }
+  where flourishes.size > 0
+
+pub fn Design.read(text: Str) -> Design {
+  sections = Outline.read(text)
+  layout = Face.read(sections, hardware.read_circle(sections))
+  motors = Hardware.read(sections, layout.grid)
+  flourishes = sections.all(:flourish).map(section => Flourish.read(section, layout.grid, motors))
+  if flourishes.is_empty() { fail Mistake { line: none, message: "there's no flourish" } }
+  Design { hardware: motors, face: layout, flourishes }
+}
+
+// Returns each dial's shape in a pose of the flourish that runs during this minute.
+pub fn Design.shapes(self, pose: Pose, minute: Minute) -> List<Shape> {
+  match pose {
+    :old_time => @face.spell(minute)
+    :pattern(shapes) => shapes
+    :new_time => @face.spell(minute.next())
+  }
+}

@@ -1,0 +1,118 @@
+// A flourish is a series of moves that leads from one minute's digits to the next's.
+import time
+import ./angle
+import ./dial { Way }
+import ./face { Shape }
+import ./formula { Formula }
+import ./hardware { Grid, Hardware, max_count }
+import ./outline { Line, Section }
+import ./stepper { Ticks }
+
+pub type Pose = old_time | pattern(List<Shape>) | new_time
+
+// Whichever hand goes to a shape's first position takes the first way.
+pub data Move { line: Int, ticks: Ticks, to: Pose, ways: [Way; 2] }
+
+pub data Flourish { name: Text, moves: List<Move> }
+  where moves.size > 0 and moves[moves.size - 1].to is :new_time
+
+pub fn Flourish.ticks(self) -> Int { @moves.sum(move => Int(move.ticks)) }
+
+pub fn Flourish.read(section: Section, grid: Grid, hardware: Hardware) -> Flourish {
+  name = section.value()
+  var moves = List<Move>()
+  for line in section.body {
+    from = moves.last()?.to else :old_time
+    moves.push(read_move(line, from, grid, hardware))
+  }
+
+  if moves.last()?.to is not some(:new_time) {
+    fail section.heading.mistake("'{name}' has to end on the time, so it needs a 'land'")
+  }
+
+  Flourish { name, moves }
+}
+
+fn read_move(line: Line, from: Pose, grid: Grid, hardware: Hardware) -> Move {
+  [verb, length, ..] = line.words else fail line.mistake("expected a move such as 'land 5s'")
+  ticks = read_ticks(line, length, hardware.tick_rate)
+  rest = line.words[2..].join(" ")
+  [first, second] = read_clauses(line, rest)
+  has_angle = not (first.angle.is_empty() and second.angle.is_empty())
+  ways = [first.way, second.way]
+
+  to: Pose = match verb {
+    "move" => :pattern(read_pattern(line, first, second, grid, hardware))
+    "land" if has_angle => fail line.mistake("expected a landing such as 'land 5s' or 'land 5s cw'")
+    "land" => :new_time
+    "spin" if has_angle or not ways.any(has_turns) =>
+      fail line.mistake("expected a spin such as 'spin 9s cw 2'")
+    "hold" if not rest.is_empty() => fail line.mistake("expected a hold such as 'hold 2s'")
+    "spin" | "hold" => from
+    else => fail line.mistake("expected move, spin, hold or land, not '{verb}'")
+  }
+
+  Move { line: line.number, ticks, to, ways }
+}
+
+fn has_turns(way: Way) -> Bool {
+  way is :clockwise(turns) | :counterclockwise(turns) and turns > 0
+}
+
+fn read_ticks(line: Line, word: Str, tick_rate: Int) -> Ticks {
+  length =
+    time.parse_duration(word) else fail line.mistake("expected a time such as 2.5s, not '{word}'")
+  if not (0s < length <= 1m) {
+    fail line.mistake("a move takes more than 0s, and at most 60s")
+  }
+
+  millionths = length.micros() * tick_rate
+  if millionths % 1_000_000 != 0 { fail line.mistake("{word} isn't a whole number of ticks") }
+  i32(millionths / 1_000_000)
+}
+
+// What a line says about one hand: the words of its angle, if any, and then its way.
+data Clause { angle: List<Str>, way: Way }
+
+// A comma separates the two hands' clauses. Without one, both hands get the same.
+fn read_clauses(line: Line, text: Str) -> [Clause; 2] {
+  (first, second) = text.cut(',')
+  [read_clause(line, first), read_clause(line, second else first)]
+}
+
+fn read_clause(line: Line, text: Str) -> Clause {
+  words = text.words().list()
+  at = words.find_where(word => word is "cw" | "ccw")
+    else return Clause { angle: words, way: :nearest }
+  turns = match words[at + 1..] {
+    [] => u16(0)
+    [count] => u16(line.whole_number(count, 0, max_count))
+    else => fail line.mistake("only a number of turns can follow '{words[at]}'")
+  }
+
+  way: Way = if words[at] == "cw" { :clockwise(turns) } else { :counterclockwise(turns) }
+  Clause { angle: words[..at], way }
+}
+
+fn read_pattern(
+  line: Line,
+  first: Clause,
+  second: Clause,
+  grid: Grid,
+  hardware: Hardware,
+) -> List<Shape> {
+  formulas = [Formula.read(line, first.angle), Formula.read(line, second.angle)]
+  var shapes = List<Shape>()
+  for dial in 0..grid.dials() {
+    var shape: Shape = [0, 0]
+    for hand, formula in formulas {
+      degrees = formula.degrees(grid, dial)
+      if not degrees.is_finite() { fail line.mistake("this angle is too large to work out") }
+      shape[hand] = angle.nearest_step(degrees, hardware.circle)
+    }
+
+    shapes.push(shape)
+  }
+
+  shapes
+}

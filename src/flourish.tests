@@ -1,0 +1,46 @@
+import ./design { Design }
+import ./samples { small_wall }
+
+fn moves_of(lines: [Str]) -> List<Move> {
+  Design.read("{small_wall}flourish f\n  {lines.join("\n  ")}").flourishes[0].moves
+}
+
+fn mistake_in(line: Str) -> Text {
+  _ = moves_of([line]) catch mistake { return mistake.message }
+  "none"
+}
+
+test "each kind of move" {
+  fan = Pose.pattern([[340, 5], [350, 5], [0, 5], [10, 5], [20, 5]])
+  expect moves_of(["hold 10ms", "move 2.5s 10 x, 5 ccw", "spin 9s cw 1, ccw 2", "land 4s cw"]) == [
+    Move { line: 26, ticks: 1, to: :old_time, ways: [:nearest, :nearest] },
+    Move { line: 27, ticks: 250, to: fan, ways: [:nearest, :counterclockwise(0)] },
+    Move { line: 28, ticks: 900, to: fan, ways: [:clockwise(1), :counterclockwise(2)] },
+    Move { line: 29, ticks: 400, to: :new_time, ways: [:clockwise(0), :clockwise(0)] },
+  ]
+}
+
+test "a flourish that doesn't end on the time is a mistake" {
+  expect mistake_in(each("", "hold 1s", "land 5s\n  move 5s 0"))
+    == "'f' has to end on the time, so it needs a 'land'"
+}
+
+test "a move lasts a whole number of ticks, up to a minute" {
+  expect mistake_in(each("land 0s", "land 61s")) == "a move takes more than 0s, and at most 60s"
+  expect mistake_in("land 15ms") == "15ms isn't a whole number of ticks"
+  expect mistake_in("land soon") == "expected a time such as 2.5s, not 'soon'"
+  expect mistake_in("land 60s") == "none"
+}
+
+test "words that a move would ignore are mistakes" {
+  expect mistake_in("land 5s 90") == "expected a landing such as 'land 5s' or 'land 5s cw'"
+  expect mistake_in(each("spin 5s", "spin 5s cw", "spin 5s 90 cw 1"))
+    == "expected a spin such as 'spin 9s cw 2'"
+  expect mistake_in("hold 5s cw 1") == "expected a hold such as 'hold 2s'"
+  expect mistake_in("land 5s cw 1 2") == "only a number of turns can follow 'cw'"
+  expect mistake_in("leap 5s") == "expected move, spin, hold or land, not 'leap'"
+}
+
+test "an angle that overflows is a mistake" {
+  expect mistake_in("move 5s 1e308 x") == "this angle is too large to work out"
+}

@@ -1,0 +1,14 @@
+fn on_nine_dials(text: Str) -> List<F64> {
+  formula = Formula.read(Line { number: 1, words: [] }, text.words().list())
+  List.filled_by(9, dial => formula.degrees(Grid { columns: 3, rows: 3 }, dial).round())
+}
+
+test "each variable is measured from the middle of the wall" {
+  expect on_nine_dials("90 + 10 x - y") == [79.0, 89.0, 99.0, 80.0, 90.0, 100.0, 81.0, 91.0, 101.0]
+  expect on_nine_dials("10 radius") == [14.0, 10.0, 14.0, 10.0, 0.0, 10.0, 14.0, 10.0, 14.0]
+  expect on_nine_dials("bearing") == [315.0, 0.0, 45.0, 270.0, 0.0, 90.0, 225.0, 180.0, 135.0]
+}
+
+test "other text isn't a formula" {
+  expect on_nine_dials(each("", "1 +", "+ 1", "1 z", "x y", "2 * x", "2x", "nan")) fails _
+}

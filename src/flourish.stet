@@ -1,7 +1,7 @@
 // A flourish is a series of moves that leads from one minute's digits to the next's.
 import time
 import ./angle
-import ./dial { Way }
+import ./dial { Aim, Way }
 import ./face { Shape }
 import ./formula { Formula }
 import ./hardware { Grid, Hardware, max_count }
@@ -10,8 +10,12 @@ import ./stepper { Ticks }
 
 pub type Pose = old_time | pattern(List<Shape>) | new_time
 
-// Whichever hand goes to a shape's first position takes the first way.
 pub data Move { line: Int, ticks: Ticks, to: Pose, ways: [Way; 2] }
+
+// Whichever hand goes to a shape's first position takes the first way.
+pub fn Move.aims(self, shape: Shape) -> [Aim; 2] {
+  [Aim { position: shape[0], way: @ways[0] }, Aim { position: shape[1], way: @ways[1] }]
+}
 
 pub data Flourish { name: Text, moves: List<Move> }
   where moves.size > 0 and moves[moves.size - 1].to is :new_time

@@ -1,9 +1,7 @@
 import ./design { Design }
-import ./samples { small_wall }
+import ./samples { wall_with }
 
-fn moves_of(lines: [Str]) -> List<Move> {
-  Design.read("{small_wall}flourish f\n  {lines.join("\n  ")}").flourishes[0].moves
-}
+fn moves_of(lines: [Str]) -> List<Move> { Design.read(wall_with(lines)).flourishes[0].moves }
 
 fn mistake_in(line: Str) -> Text {
   _ = moves_of([line]) catch mistake { return mistake.message }

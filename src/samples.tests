@@ -32,3 +32,8 @@ pub const small_wall = """
   """
 
 pub fn at(time: Str) -> Minute { Minute.read(time) else panic("not a time") }
+
+// The small wall with one flourish, whose first move is on line 26.
+pub fn wall_with(moves: [Str]) -> Text { "{small_wall}flourish f\n  {moves.join("\n  ")}\n" }
+
+pub const lobby: Str = embed "../designs/lobby.clocks"

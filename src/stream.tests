@@ -1,0 +1,69 @@
+import codec
+
+fn one_dial() -> Setup {
+  Setup {
+    grid: Grid { columns: 1, rows: 1 },
+    circle: 720,
+    tick_rate: 100,
+    minute: Minute { since_midnight: 1439 },
+    motors: [
+      Motor { position: 719, slack: 3, direction: :clockwise },
+      Motor { position: 1, slack: 0, direction: :counterclockwise },
+    ],
+  }
+}
+
+fn sample() -> List<u8> {
+  var bytes = List<u8>()
+  var writer = Writer.start(one_dial(), more => bytes.extend(more))
+  writer.write(:rest(300), more => bytes.extend(more))
+  writer.write(:pulses(2, [1, 0, 0, 0], [2, 0, 0, 0, 3, 0, 0, 0]), more => bytes.extend(more))
+  writer.finish(more => bytes.extend(more))
+  bytes
+}
+
+fn next_bytes(edit rest: List<u8>, size: Size) -> List<u8> {
+  after = rest.split_off(min(size, rest.size))
+  replace(edit rest, after)
+}
+
+fn decode(take bytes: List<u8>) -> (Setup, List<Text>) {
+  reader = Reader.start(size => next_bytes(edit bytes, size))
+  var bursts = List<Text>()
+  reader.each_burst(
+    size => next_bytes(edit bytes, size),
+    burst => bursts.push(match burst {
+      :rest(ticks) => "{ticks}"
+      :pulses(ticks, directions, rows) => "{ticks} {codec.hex(directions)} {codec.hex(rows)}"
+    }),
+  )
+  (reader.setup, bursts)
+}
+
+test "a stream reads back" {
+  (setup, bursts) = decode(sample())
+  expect setup == one_dial()
+  expect bursts == ["300", "2 01000000 0200000003000000"]
+}
+
+test "a stream that's cut short anywhere, or runs on, is refused" {
+  bytes = sample()
+  for size in 0..4 { expect decode(bytes[..size]) fails Damage.not_a_stream }
+  for size in 4..bytes.size { expect decode(bytes[..size]) fails Damage.truncated }
+  expect decode(bytes + bytes) fails Damage.trailing_bytes
+}
+
+test "every flipped bit is noticed" {
+  for bit in 0..8 * sample().size {
+    var bytes = sample()
+    bytes[bit / 8] ^= u8(1) << (bit % 8)
+    expect decode(bytes) fails _
+  }
+}
+
+test "a lost record is noticed" {
+  var bytes = sample()
+  expect bytes[28] == 'R' and bytes[37] == 'P'
+  bytes.remove_range(28, 37)
+  expect decode(bytes) fails Damage.corrupt
+}

@@ -2,15 +2,40 @@
 import cli
 import io
 import system
+import ./camera { Camera, FrameRate }
 import ./design { Design }
+import ./frame
+import ./minute { Minute }
 import ./outline { Mistake }
 import ./rehearsal
+import ./show { Rejection, Show }
+import ./stream
+import ./wall { Wall }
 
 // Plans and simulates a wall of two-handed dials that spells the time.
 type Command =
-  | check(design: cli.File)  // say whether each flourish always arrives by the minute
+  | check(design: cli.File)            // say whether each flourish always arrives by the minute
+  | steps(design: cli.File, Steps)     // write the stream of pulses for the motors
+  | frames(stream: cli.File?, Frames)  // run a step stream, or standard input, on a simulated wall
+
+data Steps {
+  from: Minute,       // the time that the wall shows at the start
+  minutes: Size = 1,  // how long the stream lasts
+  out: cli.File?,     // where to write it, if not to standard output
+}
+
+data Frames {
+  fps: FrameRate = 10,  // frames in a second
+  at: Offset?,          // write only the frame this far into the stream, such as 42.5s
+}
+
+type Offset = Duration where it >= 0s, "can't be negative"
 
 Command is cli.Cli
+Steps is cli.Cli { from as "--from HH:MM", out as "-o --out" }
+Frames is cli.Cli
+
+data Refusal { message: Text }
 
 fn check(file: Path) -> u8 {
   design = Design.read(io.read_text(file))
@@ -24,10 +49,63 @@ fn check(file: Path) -> u8 {
   exit_code
 }
 
+fn write_steps(file: Path, options: Steps) {
+  out = options.out?.path()
+  if out is some(path) and io.is_same_file(file, path) {
+    fail Refusal { message: "the stream would overwrite its design" }
+  }
+
+  if out is none and Terminal.is_terminal(:output) {
+    fail Refusal { message: "a step stream is binary, so pipe it or name a file with --out" }
+  }
+
+  var show = Show(Design.read(io.read_text(file)), options.from)
+  io.save_or_print(out, add => {
+    var writer = stream.Writer.start(show.setup(), add)
+    for _ in 0..options.minutes { show.run_minute(burst => writer.write(burst, add)) }
+    writer.finish(add)
+  })
+}
+
+fn next_bytes(edit input: io.Reader, size: Size) -> List<u8> {
+  _ = input.fill(size)
+  bytes = copy input.buffered().first_items(size)
+  input.skip(bytes.size)
+  bytes
+}
+
+fn write_frames(file: Path?, options: Frames) {
+  var input = io.reader_or_stdin(file)
+  reader = stream.Reader.start(size => next_bytes(edit input, size))
+  var wall = Wall(reader.setup)
+  var camera = if options.at is some(time) {
+    Camera.still(time)
+  } else {
+    Camera.filming(options.fps)
+  }
+
+  io.with_stdout(add => {
+    reader.each_burst(
+      size => next_bytes(edit input, size),
+      burst => {
+        camera.watch(edit wall, burst, seen => add(frame.positions(seen)))
+      },
+    )
+  })
+
+  if options.at is some(time) and not camera.is_finished() {
+    fail Refusal { message: "the stream ends before {time}" }
+  }
+}
+
 fn run(command: Command) -> u8 {
   match command {
-    :check(file) => check(file.path())
+    :check(file) => return check(file.path())
+    :steps(file, options) => write_steps(file.path(), options)
+    :frames(file, options) => write_frames(file?.path(), options)
   }
+
+  0
 }
 
 fn report(exit_code: u8, message: Str) -> u8 {
@@ -39,6 +117,9 @@ fn main() -> u8 {
   run(command) catch failure {
     match failure {
       Mistake(mistake) => report(1, "{mistake}")
+      Rejection(rejection) => report(1, "{rejection.flourish}: {rejection.verdict}")
+      stream.Damage(damage) => report(1, damage.message)
+      Refusal(refusal) => report(1, refusal.message)
       io.Error(error) => report(2, "{error}")
     }
   }

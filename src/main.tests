@@ -1,5 +1,5 @@
 // These tests run the real main on a simulated machine.
-import server/scenarios { CommandResult, run_command }
+import server/scenarios { CommandResult, read_file, read_file_bytes, run_command }
 import ./samples { lobby, wall_with }
 
 fn with_designs(scene: fn()) {
@@ -40,4 +40,47 @@ test "a damaged design is judged or refused, and never panics" (position: u16, n
   if new_byte is some(byte) { bytes[index] = byte } else { bytes.truncate(index) }
   design = Design.read(bytes.utf8_lossy()) catch _ { return }
   _ = rehearsal.judge(design, design.flourishes[0])
+}
+
+test "a stream's frames run across midnight" with scenarios {
+  with_designs(() => {
+    expect run_command("steps small --from 23:59 -o stream") == CommandResult {}
+    frames = run_command("frames stream --fps 1").stdout
+    expect frames.lines().size == 61
+    expect frames.starts_with("23:59:00.000 20 180 30 180 225 225 50 180 90 180\n")
+
+    // Half of each hand's pulses have been sent a second before, and five of them went on slack.
+    expect frames.lines().last_items(2) == [
+      "23:59:59.000 13 180 18 180 225 225 28 180 48 180",
+      "00:00:00.000 0 180 0 180 225 225 0 180 0 180",
+    ]
+  })
+}
+
+test "a rejected flourish stops the stream before it starts" with scenarios {
+  with_designs(() => {
+    outcome = run_command(each("steps hasty --from 12:00", "steps hasty --from 12:00 -o stream"))
+    expect outcome.exit_code == 1 and outcome.stdout == "" and read_file_bytes("stream") is none
+    expect outcome.stderr.starts_with("clocks: dash: rejected: line 28")
+  })
+}
+
+test "a stream doesn't replace its design, or go to a terminal" with scenarios {
+  with_designs(() => {
+    expect run_command("steps lobby --from 12:00 -o lobby").exit_code == 1
+    expect read_file("lobby") == lobby
+    expect run_command("steps small --from 12:00", has_terminal: true).exit_code == 1
+  })
+}
+
+test "frames reports a stream that ends too soon" with scenarios {
+  with_designs(() => {
+    expect run_command("steps small --from 12:00 -o stream") == CommandResult {}
+    expect run_command("frames stream --at 61s")
+      == CommandResult { exit_code: 1, stderr: "clocks: the stream ends before 61s\n" }
+
+    bytes = read_file_bytes("stream") else panic("it was just written")
+    expect run_command("frames --at 60s", input: bytes[..bytes.size - 6])
+      == CommandResult { exit_code: 1, stderr: "clocks: the step stream is cut short\n" }
+  })
 }

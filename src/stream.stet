@@ -23,7 +23,7 @@ import ./wall { Burst, Setup }
 
 const magic = "CLK1"
 
-pub type Writer { checksum: u32 }
+pub unique type Writer { checksum: u32 }
 
 pub fn Writer.start<E>(setup: Setup, add: fn([u8]) fails E) -> Writer {
   var header = copy magic.bytes

@@ -26,6 +26,8 @@ pub fn Wall.new(start: Setup) -> Wall {
   Wall { start, gears: start.motors.map(motor => motor.gear()) }
 }
 
+pub fn Wall.elapsed(self) -> Duration { Duration.from_ms(@ticks * 1000 / @start.tick_rate) }
+
 pub fn Wall.positions(self) -> List<Position> {
   @gears.map(gear => u16(gear.hand.floor_mod(@start.circle)))
 }

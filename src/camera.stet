@@ -1,0 +1,33 @@
+// Takes frames of the wall at regular times, as bursts run on it.
+import ./wall { Burst, Wall }
+
+pub type FrameRate = u32 where it > 0
+
+// Frame n is taken n / rate seconds from the start, and shows every tick that has ended by then.
+pub type Camera { rate: FrameRate, next_frame: Int, last_frame: Int? }
+
+pub fn Camera.filming(rate: FrameRate) -> Camera {
+  Camera { rate, next_frame: 0, last_frame: none }
+}
+
+// Returns a camera that takes just one frame.
+pub fn Camera.still(time: Duration) -> Camera {
+  require time >= 0s
+
+  Camera { rate: 1_000_000, next_frame: time.micros(), last_frame: time.micros() }
+}
+
+pub fn Camera.is_finished(self) -> Bool { @last_frame is some(last) and @next_frame > last }
+
+pub fn Camera.watch<E>(edit self, edit wall: Wall, burst: Burst, on_frame: fn(Wall) fails E) {
+  start = wall.ticks
+  while not @is_finished() {
+    due = i128(@next_frame) * wall.start.tick_rate / @rate
+    if due > start + burst.ticks() { break }
+    wall.run(burst, wall.ticks - start, Int(due) - start)
+    on_frame(wall)
+    @next_frame += 1
+  }
+
+  wall.run(burst, wall.ticks - start, burst.ticks())
+}

@@ -23,11 +23,13 @@ shape ╯ 0 225
 shape ╭ 45 180
 shape ╰ 0 135
 shape ╮ 180 315
+shape ╱ 90 225
+shape ∠ 45 90
 shape · 225 225
 
 glyphs 0 1 2 3 4 5 6 7 8 9
-  ┌─┐ ┌─┐ ┌─┐ ┌─┐ ┌┐┐ ┌─┐ ┌─┐ ┌─┐ ┌─┐ ┌─┐
-  │╷│ └┐│ └┐│ └┐│ │││ │┌┘ │┌┘ └┐│ │╷│ │╷│
+  ┌─┐ ·╱┐ ┌─┐ ┌─┐ ┌┐┐ ┌─┐ ┌─┐ ┌─┐ ┌─┐ ┌─┐
+  │╷│ ∠┐│ └┐│ └┐│ │││ │┌┘ │┌┘ └┐│ │╷│ │╷│
   │││ ·││ ┌┘│ ┌┘│ │╵│ │└┐ │└┐ ·╯╯ ╰╵╯ │╵│
   │││ ·││ │┌┘ └┐│ └┐│ └┐│ │╷│ ╭╭· ╭╷╮ └┐│
   │╵│ ·││ │└┐ ┌┘│ ·││ ┌┘│ │╵│ ││· │╵│ ┌┘│

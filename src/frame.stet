@@ -1,6 +1,17 @@
 // The ways to write out one frame of the wall.
+import math { tau }
 import time
 import ./wall { Wall }
+
+pub type Format = positions | braille | pgm
+
+pub fn render(wall: Wall, format: Format) -> List<u8> {
+  match format {
+    :positions => positions(wall).into_bytes()
+    :braille => braille(wall).into_bytes()
+    :pgm => pgm(wall)
+  }
+}
 
 fn time_of_day(wall: Wall) -> Text {
   ms = wall.start.minute.since_midnight * 60_000 + wall.elapsed().ms()
@@ -9,8 +20,107 @@ fn time_of_day(wall: Wall) -> Text {
 }
 
 // Returns a line with the time, and then each hand's step.
-pub fn positions(wall: Wall) -> Text {
+fn positions(wall: Wall) -> Text {
   var line = time_of_day(wall)
   for position in wall.positions() { line.add(" {position}") }
   line + "\n"
+}
+
+// A unit vector along a hand. As on a screen, y is downward.
+data Heading { x: F64, y: F64 }
+
+fn headings(wall: Wall) -> List<Heading> {
+  wall.positions().map(position => {
+    radians = tau * F64(position) / F64(wall.start.circle)
+    Heading { x: radians.sin(), y: -radians.cos() }
+  })
+}
+
+// A braille character is two dots wide and four tall, so a dial takes six columns of three lines.
+const dial_dots = 12
+const hand_dots = 5
+const dot_bits: [[u8; 2]; 4] = [[0x01, 0x08], [0x02, 0x10], [0x04, 0x20], [0x40, 0x80]]
+
+// Returns a drawing for a terminal, with the time on a line below it.
+pub fn braille(wall: Wall) -> Text {
+  grid = wall.start.grid
+  width = grid.columns * dial_dots / 2
+  var cells = List.filled(width * grid.rows * dial_dots / 4, u8(0))
+  for motor, heading in headings(wall) {
+    (column, row) = (motor / 2 % grid.columns, motor / 2 / grid.columns)
+    for distance in 0..=hand_dots {
+      x = column * dial_dots + nearest_dot(heading.x * F64(distance))
+      y = row * dial_dots + nearest_dot(heading.y * F64(distance))
+      cells[y / 4 * width + x / 2] |= dot_bits[y % 4][x % 2]
+    }
+  }
+
+  var drawing = ""
+  for line in cells.chunks(width) {
+    for dots in line { drawing.push_char(braille_char(dots)) }
+    drawing.push('\n')
+  }
+
+  drawing + "{time_of_day(wall)}\n"
+}
+
+// Turns an offset from a dial's middle into a number of dots from its edge.
+fn nearest_dot(offset: F64) -> Int {
+  hand_dots + (offset.round().to_int() else panic("a hand stays within its dial"))
+}
+
+fn braille_char(dots: u8) -> Char {
+  if dots == 0 { return ' ' }
+  Char.of(0x2800 + u32(dots)) else panic("every pattern of dots is a character")
+}
+
+const dial_pixels = 64
+const face_radius = 31.0
+const hand_length = 27.5
+const hand_radius = 3.0
+
+table Part  | gray: F64 {
+  backboard | 205.0
+  face      | 245.0
+  hand      | 20.0
+}
+
+// Returns a binary PGM picture. A series of them can be piped to a video encoder.
+fn pgm(wall: Wall) -> List<u8> {
+  grid = wall.start.grid
+  hands = headings(wall)
+  var picture = "P5\n{grid.columns * dial_pixels} {grid.rows * dial_pixels}\n255\n".into_bytes()
+  for row in hands.chunks(2 * grid.columns) {
+    for y in 0..dial_pixels {
+      for pair in row.chunks(2) { picture.extend(scan_line(pair[0], pair[1], y)) }
+    }
+  }
+
+  picture
+}
+
+// Returns one line of a dial's pixels.
+simd fn scan_line(first: Heading, second: Heading, line: Int) -> [u8; dial_pixels] {
+  middle = F64(dial_pixels - 1) / 2.0
+  y = F64(line) - middle
+  var pixels = [u8(0); dial_pixels]
+  for column in 0..dial_pixels {
+    x = F64(column) - middle
+    to_hand = min(distance_to_hand(first, x, y), distance_to_hand(second, x, y))
+    behind = paint(Part.backboard.gray, Part.face.gray, face_radius - (x * x + y * y).sqrt())
+    pixels[column] = u8(paint(behind, Part.hand.gray, hand_radius - to_hand).to_int_clamped(0, 255))
+  }
+
+  pixels
+}
+
+inline fn distance_to_hand(hand: Heading, x: F64, y: F64) -> F64 {
+  along = (x * hand.x + y * hand.y).clamp(0.0, hand_length)
+  (across_x, across_y) = (x - along * hand.x, y - along * hand.y)
+  (across_x * across_x + across_y * across_y).sqrt()
+}
+
+// Paints a pixel whose middle is `depth` inside a shape, blending it if it's on the edge.
+inline fn paint(under: F64, over: F64, depth: F64) -> F64 {
+  under + (over - under) * (depth + 0.5).clamp(0.0, 1.0)
 }

@@ -25,15 +25,16 @@ data Steps {
 }
 
 data Frames {
+  format: frame.Format = :positions,  // each hand's step, a drawing in text, or a picture
   fps: FrameRate = 10,  // frames in a second
-  at: Offset?,          // write only the frame this far into the stream, such as 42.5s
+  at: Offset?,  // write only the frame this far into the stream, such as 42.5s
 }
 
 type Offset = Duration where it >= 0s, "can't be negative"
 
 Command is cli.Cli
 Steps is cli.Cli { from as "--from HH:MM", out as "-o --out" }
-Frames is cli.Cli
+Frames is cli.Cli { format as "--format" }
 
 data Refusal { message: Text }
 
@@ -88,7 +89,7 @@ fn write_frames(file: Path?, options: Frames) {
     reader.each_burst(
       size => next_bytes(edit input, size),
       burst => {
-        camera.watch(edit wall, burst, seen => add(frame.positions(seen)))
+        camera.watch(edit wall, burst, seen => add(frame.render(seen, options.format)))
       },
     )
   })

@@ -17,6 +17,14 @@ pub fn Gear.engaged(hand: Int, slack: Slack, direction: Direction) -> Gear {
   Gear { hand, slack, lead: if direction is :clockwise { slack } else { 0 } }
 }
 
+// Returns the way that the gear is ready to push, or none if the motor is partway across the slack.
+pub fn Gear.contact(self) -> Direction? {
+  claim if result is some(direction) { self == Gear.engaged(@hand, @slack, direction) }
+  claim (result is none) == (0 < @lead < @slack)
+
+  if @lead == @slack { :clockwise } else if @lead == 0 { :counterclockwise } else { none }
+}
+
 pub fn Gear.driven(self, direction: Direction, pulses: u32) -> Gear {
   lead = if direction is :clockwise { Int(@lead) + pulses } else { Int(@lead) - pulses }
 

@@ -8,9 +8,9 @@ import ./frame
 import ./minute { Minute }
 import ./outline { Mistake }
 import ./rehearsal
-import ./show { Rejection, Show }
+import ./show { Mismatch, Rejection, Show }
 import ./stream
-import ./wall { Wall }
+import ./wall { Setup, Wall }
 
 // Plans and simulates a wall of two-handed dials that spells the time.
 type Command =
@@ -19,10 +19,11 @@ type Command =
   | frames(stream: cli.File?, Frames)  // run a step stream, or standard input, on a simulated wall
 
 data Steps {
-  from: Minute,       // the time that the wall shows at the start
+  from: Minute?,      // the time that the wall shows at the start
+  after: cli.File?,   // or an earlier stream, to start exactly where it ends
   minutes: Size = 1,  // how long the stream lasts
   out: cli.File?,     // where to write it, if not to standard output
-}
+} where (from is none) != (after is none), "give either --from or --after"
 
 data Frames {
   format: frame.Format = :positions,  // each hand's step, a drawing in text, or a picture
@@ -60,12 +61,29 @@ fn write_steps(file: Path, options: Steps) {
     fail Refusal { message: "a step stream is binary, so pipe it or name a file with --out" }
   }
 
-  var show = Show(Design.read(io.read_text(file)), options.from)
+  var show = start_show(Design.read(io.read_text(file)), options)
   io.save_or_print(out, add => {
     var writer = stream.Writer.start(show.setup(), add)
     for _ in 0..options.minutes { show.run_minute(burst => writer.write(burst, add)) }
     writer.finish(add)
   })
+}
+
+fn start_show(design: Design, options: Steps) -> Show {
+  if options.after is some(earlier) { return Show.resume(design, end_of_stream(earlier.path())) }
+  Show(design, options.from else panic("there's a --from if there's no --after"))
+}
+
+fn end_of_stream(file: Path) -> Setup {
+  var input = io.reader(file)
+  reader = stream.Reader.start(size => next_bytes(edit input, size))
+  var wall = Wall(reader.setup)
+  reader.each_burst(
+    size => next_bytes(edit input, size),
+    burst => wall.run(burst, 0, burst.ticks()),
+  )
+  wall.setup()
+    else fail Refusal { message: "the earlier stream ends partway through a minute or a move" }
 }
 
 fn next_bytes(edit input: io.Reader, size: Size) -> List<u8> {
@@ -119,6 +137,7 @@ fn main() -> u8 {
     match failure {
       Mistake(mistake) => report(1, "{mistake}")
       Rejection(rejection) => report(1, "{rejection.flourish}: {rejection.verdict}")
+      Mismatch(mismatch) => report(1, mismatch.message)
       stream.Damage(damage) => report(1, damage.message)
       Refusal(refusal) => report(1, refusal.message)
       io.Error(error) => report(2, "{error}")

@@ -1,5 +1,5 @@
 // These tests run the real main on a simulated machine.
-import server/scenarios { CommandResult, read_file, read_file_bytes, run_command }
+import server/scenarios { CommandResult, read_file, read_file_bytes, run_command, write_file }
 import ./samples { lobby, wall_with }
 
 fn with_designs(scene: fn()) {
@@ -82,5 +82,26 @@ test "frames reports a stream that ends too soon" with scenarios {
     bytes = read_file_bytes("stream") else panic("it was just written")
     expect run_command("frames --at 60s", input: bytes[..bytes.size - 6])
       == CommandResult { exit_code: 1, stderr: "clocks: the step stream is cut short\n" }
+  })
+}
+
+test "a stream that follows another moves just as one long stream would" with scenarios {
+  with_designs(() => {
+    write_file("swirl", wall_with(["move 9s 100 + 20 x cw", "land 9s ccw, cw"]))
+    expect run_command("steps swirl --from 23:58 --minutes 4 -o whole") == CommandResult {}
+    expect run_command("steps swirl --from 23:58 --minutes 3 -o part") == CommandResult {}
+    expect run_command("steps swirl --after part -o part") == CommandResult {}
+    expect run_command("steps swirl --from 00:01 -o fresh") == CommandResult {}
+
+    whole = run_command("frames whole").stdout
+    expect run_command("frames part").stdout.lines() == whole.lines().last_items(601)
+    expect run_command("frames fresh").stdout.lines() != whole.lines().last_items(601)
+  })
+}
+
+test "a stream needs exactly one start" with scenarios {
+  with_designs(() => {
+    outcome = run_command(each("steps small", "steps small --from 12:00 --after x"))
+    expect outcome.exit_code == 2 and outcome.stderr.contains("give either --from or --after")
   })
 }

@@ -10,6 +10,11 @@ import ./wall { Burst, Setup }
 
 pub data Rejection { flourish: Text, verdict: Verdict }
 
+pub table Mismatch | message: Str {
+  hardware         | "the earlier stream is for a wall of another size, or with other gears"
+  face             | "the earlier stream doesn't end on this design's digits"
+}
+
 // The fields are private, so there's no Show of a design that hasn't passed its rehearsal.
 pub type Show { design: Design, minute: Minute, motors: List<Motor> }
 
@@ -21,6 +26,25 @@ pub fn Show.new(design: Design, minute: Minute) -> Show {
   }
 
   Show { design, minute, motors: homed_motors(design, minute) }
+}
+
+// Starts where an earlier stream left the wall, with any hands that have traded places, and each
+// gear on the side of its slack that it was left on.
+pub fn Show.resume(design: Design, setup: Setup) -> Show {
+  if setup.grid != design.face.grid
+      or setup.circle != design.hardware.circle
+      or setup.motors.map(motor => motor.slack) != design.hardware.slack {
+    fail Mismatch.hardware
+  }
+
+  // The rehearsal only covers flourishes that start from the digits.
+  for index, shape in design.face.spell(setup.minute) {
+    (first, second) = (setup.motors[2 * index].position, setup.motors[2 * index + 1].position)
+    has_traded = design.hardware.hands is :interchangeable and shape == [second, first]
+    if shape != [first, second] and not has_traded { fail Mismatch.face }
+  }
+
+  Show { ..Show(design, setup.minute), motors: setup.motors }
 }
 
 fn homed_motors(design: Design, minute: Minute) -> List<Motor> {

@@ -98,3 +98,25 @@ test "in the lobby, no motor is too fast, and all that move in a landing end on 
     expect last_pulse.count(last => last == tick) > 140
   }
 }
+
+test "a show resumes only on its own hardware and digits" {
+  text = wall_with(["land 2s"])
+  var setup = Show(Design.read(text), at("12:00")).setup()
+  setup.motors.swap(0, 1)
+  expect Show.resume(Design.read(text), setup).setup() == setup
+
+  (before, after, mismatch) = each(
+    ("slack 5", "slack 4", Mismatch.hardware),
+    ("steps 360", "steps 361", Mismatch.hardware),
+    ("HH:MM", "HHMM", Mismatch.hardware),
+    ("b 10", "b 11", Mismatch.face),
+    ("interchangeable", "distinct", Mismatch.face),
+  )
+  design = Design.read(text.replace(before, after))
+  _ = Show.resume(design, setup) catch Mismatch(found) {
+    expect found == mismatch
+    return
+  }
+
+  panic("the show resumed")
+}

@@ -2,7 +2,7 @@
 import ./dial { Circle, Position }
 import ./gear { Direction, Gear }
 import ./hardware { Count, Grid }
-import ./minute { Minute }
+import ./minute { Minute, minutes_per_day }
 import ./motor { Motor }
 import ./stepper
 
@@ -30,6 +30,21 @@ pub fn Wall.elapsed(self) -> Duration { Duration.from_ms(@ticks * 1000 / @start.
 
 pub fn Wall.positions(self) -> List<Position> {
   @gears.map(gear => u16(gear.hand.floor_mod(@start.circle)))
+}
+
+// Returns where another stream would start, or none unless the wall is on the minute, with every
+// gear in contact.
+pub fn Wall.setup(self) -> Setup? {
+  ticks_per_minute = 60 * @start.tick_rate
+  if @ticks % ticks_per_minute != 0 { return none }
+
+  var motors = List<Motor>()
+  for i, position in @positions() {
+    motors.push(Motor { position, slack: @gears[i].slack, direction: try @gears[i].contact() })
+  }
+
+  since_midnight = (@start.minute.since_midnight + @ticks / ticks_per_minute) % minutes_per_day
+  Setup { ..@start, minute: Minute { since_midnight }, motors }
 }
 
 // Runs the burst's ticks `from..to`.

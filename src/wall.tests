@@ -43,3 +43,14 @@ test "a rest only passes time" {
   wall.run(:rest(9), 2, 9)
   expect wall == Wall { ..new_wall(), ticks: 7 }
 }
+
+test "another stream can start only on the minute, with every gear in contact" {
+  var wall = new_wall()
+  wall.run(:rest(59), 0, 59)
+  expect wall.setup() is none
+
+  // Motor 1 crosses its slack with one pulse, and motor 2 doesn't.
+  motor = each(1, 2)
+  wall.run(:pulses(1, u64(0).le_bytes(), (u64(1) << motor).le_bytes()), 0, 1)
+  expect (wall.setup() is not none) == (motor == 1)
+}

@@ -1,6 +1,7 @@
 // The ways to write out one frame of the wall.
 import math { tau }
 import time
+import ./hardware { Grid }
 import ./wall { Wall }
 
 pub type Format = positions | braille | pgm
@@ -41,11 +42,16 @@ const dial_dots = 12
 const hand_dots = 5
 const dot_bits: [[u8; 2]; 4] = [[0x01, 0x08], [0x02, 0x10], [0x04, 0x20], [0x40, 0x80]]
 
+// Returns the columns and lines that `braille` fills.
+pub fn braille_size(grid: Grid) -> (Int, Int) {
+  (grid.columns * dial_dots / 2, grid.rows * dial_dots / 4 + 1)
+}
+
 // Returns a drawing for a terminal, with the time on a line below it.
 pub fn braille(wall: Wall) -> Text {
   grid = wall.start.grid
-  width = grid.columns * dial_dots / 2
-  var cells = List.filled(width * grid.rows * dial_dots / 4, u8(0))
+  (width, lines) = braille_size(grid)
+  var cells = List.filled(width * (lines - 1), u8(0))
   for motor, heading in headings(wall) {
     (column, row) = (motor / 2 % grid.columns, motor / 2 / grid.columns)
     for distance in 0..=hand_dots {

@@ -2,9 +2,11 @@
 import cli
 import io
 import system
+import zone
 import ./camera { Camera, FrameRate }
 import ./design { Design }
 import ./frame
+import ./live
 import ./minute { Minute }
 import ./outline { Mistake }
 import ./rehearsal
@@ -17,6 +19,7 @@ type Command =
   | check(design: cli.File)            // say whether each flourish always arrives by the minute
   | steps(design: cli.File, Steps)     // write the stream of pulses for the motors
   | frames(stream: cli.File?, Frames)  // run a step stream, or standard input, on a simulated wall
+  | play(design: cli.File, Play)       // show the wall in the terminal, until Ctrl-C
 
 data Steps {
   from: Minute?,      // the time that the wall shows at the start
@@ -31,16 +34,23 @@ data Frames {
   at: Offset?,  // write only the frame this far into the stream, such as 42.5s
 }
 
+data Play {
+  from: Minute?,  // start at this time, and not the local time
+}
+
 type Offset = Duration where it >= 0s, "can't be negative"
 
 Command is cli.Cli
 Steps is cli.Cli { from as "--from HH:MM", out as "-o --out" }
 Frames is cli.Cli { format as "--format" }
+Play is cli.Cli { from as "--from HH:MM" }
 
 data Refusal { message: Text }
 
+fn read_design(file: Path) -> Design { Design.read(io.read_text(file)) }
+
 fn check(file: Path) -> u8 {
-  design = Design.read(io.read_text(file))
+  design = read_design(file)
   var exit_code = u8(0)
   for flourish in design.flourishes {
     verdict = rehearsal.judge(design, flourish)
@@ -61,7 +71,7 @@ fn write_steps(file: Path, options: Steps) {
     fail Refusal { message: "a step stream is binary, so pipe it or name a file with --out" }
   }
 
-  var show = start_show(Design.read(io.read_text(file)), options)
+  var show = start_show(read_design(file), options)
   io.save_or_print(out, add => {
     var writer = stream.Writer.start(show.setup(), add)
     for _ in 0..options.minutes { show.run_minute(burst => writer.write(burst, add)) }
@@ -121,6 +131,7 @@ fn run(command: Command) -> u8 {
   match command {
     :check(file) => return check(file.path())
     :steps(file, options) => write_steps(file.path(), options)
+    :play(file, options) => live.play(read_design(file.path()), options.from)
     :frames(file, options) => write_frames(file?.path(), options)
   }
 
@@ -140,6 +151,10 @@ fn main() -> u8 {
       Mismatch(mismatch) => report(1, mismatch.message)
       stream.Damage(damage) => report(1, damage.message)
       Refusal(refusal) => report(1, refusal.message)
+      live.NeedsTerminal(size) =>
+        report(1, "this wall needs a terminal of {size.columns} columns and {size.lines} lines")
+      zone.UnknownZone(error) => report(2, "{error}")
+      NoAnswer(_) => report(2, "the wait for a frame was interrupted")
       io.Error(error) => report(2, "{error}")
     }
   }

@@ -1,5 +1,8 @@
 // These tests run the real main on a simulated machine.
-import server/scenarios { CommandResult, read_file, read_file_bytes, run_command, write_file }
+import tasks
+import server/scenarios {
+  CommandResult, read_file, read_file_bytes, run_command, start_command, write_file,
+}
 import ./samples { lobby, wall_with }
 
 fn with_designs(scene: fn()) {
@@ -103,5 +106,43 @@ test "a stream needs exactly one start" with scenarios {
   with_designs(() => {
     outcome = run_command(each("steps small", "steps small --from 12:00 --after x"))
     expect outcome.exit_code == 2 and outcome.stderr.contains("give either --from or --after")
+  })
+}
+
+test "play draws the stream's frames as their times come" with scenarios {
+  with_designs(() => {
+    expect run_command("steps small --from 09:59 -o stream") == CommandResult {}
+    on_the_minute = run_command("frames stream --format braille --at 60s").stdout
+
+    process = start_command("play small --from 09:59", has_terminal: true)
+    _ = tasks.sleep(60.02s)
+    expect process.stdout().ends_with(on_the_minute)
+    _ = tasks.sleep(1s)
+    expect process.stdout().ends_with("10:00:01.000\n")
+    process.signal(:term)
+    expect process.wait_for_exit(1s) == 143
+  })
+}
+
+test "play joins the local time partway through a minute" with scenarios {
+  with_designs(() => {
+    _ = tasks.sleep(24h - Duration.from_ms(Clock.now().ms() % 24h.ms()) + 20s)
+    process = start_command("TZ=JST-9 play small", has_terminal: true)
+    _ = tasks.sleep(1.02s)
+    expect process.stdout().ends_with("09:00:21.000\n")
+    expect not process.stdout().contains("09:00:19.000")
+    process.signal(:term)
+    expect process.wait_for_exit(1s) == 143
+  })
+}
+
+test "play needs a terminal, and a design that's accepted" with scenarios {
+  with_designs(() => {
+    expect run_command("play lobby") == CommandResult {
+      exit_code: 1,
+      stderr: "clocks: this wall needs a terminal of 78 columns and 20 lines\n",
+    }
+
+    expect run_command("play hasty", has_terminal: true).exit_code == 1
   })
 }

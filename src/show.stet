@@ -16,7 +16,7 @@ pub table Mismatch | message: Str {
 }
 
 // The fields are private, so there's no Show of a design that hasn't passed its rehearsal.
-pub type Show { design: Design, minute: Minute, motors: List<Motor> }
+pub type Show { design: Design, pub readonly minute: Minute, motors: List<Motor> }
 
 // Starts with the hands spelling this minute, each having last turned clockwise.
 pub fn Show.new(design: Design, minute: Minute) -> Show {

@@ -114,11 +114,11 @@ fn write_frames(file: Path?, options: Frames) {
   }
 
   io.with_stdout(add => {
+    // Even a stream with no bursts has its opening frame.
+    camera.watch(edit wall, :rest(0), seen => add(frame.render(seen, options.format)))
     reader.each_burst(
       size => next_bytes(edit input, size),
-      burst => {
-        camera.watch(edit wall, burst, seen => add(frame.render(seen, options.format)))
-      },
+      burst => camera.watch(edit wall, burst, seen => add(frame.render(seen, options.format))),
     )
   })
 
@@ -131,8 +131,8 @@ fn run(command: Command) -> u8 {
   match command {
     :check(file) => return check(file.path())
     :steps(file, options) => write_steps(file.path(), options)
-    :play(file, options) => live.play(read_design(file.path()), options.from)
     :frames(file, options) => write_frames(file?.path(), options)
+    :play(file, options) => live.play(read_design(file.path()), options.from)
   }
 
   0

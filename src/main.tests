@@ -60,6 +60,14 @@ test "a stream's frames run across midnight" with scenarios {
   })
 }
 
+test "a stream of no minutes still has its opening frame" with scenarios {
+  with_designs(() => {
+    expect run_command("steps small --from 12:34 --minutes 0 -o stream") == CommandResult {}
+    expect run_command(each("frames stream", "frames stream --at 0s"))
+      == CommandResult { stdout: "12:34:00.000 10 180 20 180 225 225 30 180 40 180\n" }
+  })
+}
+
 test "a rejected flourish stops the stream before it starts" with scenarios {
   with_designs(() => {
     outcome = run_command(each("steps hasty --from 12:00", "steps hasty --from 12:00 -o stream"))

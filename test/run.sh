@@ -32,3 +32,13 @@ expect_text err 'no such file or folder'
 
 expect_exit 0 "$PROGRAM" --help
 expect_text out usage
+
+# With the largest numbers that a stream can hold, a minute-long move that needs nearly a pulse in
+# every tick still ends on the same steps as a wall that starts at that time.
+sed -E -e '/^flourish/,$d' -e 's/^(steps|ticks|speed|slack) [0-9]+/\1 65535/' \
+  -e 's/interchangeable/distinct/' "$lobby" > largest
+printf 'flourish blur\n  land 60s ccw 58\n' >> largest
+"$PROGRAM" steps largest --from 20:00 --minutes 0 | "$PROGRAM" frames > expected
+expect_exit 0 "$PROGRAM" steps largest --from 19:59 --out stream
+expect_exit 0 "$PROGRAM" frames stream --at 60s
+diff expected out

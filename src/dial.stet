@@ -63,6 +63,12 @@ pub fn pair(starts: [Position; 2], aims: [Aim; 2], hands: Hands, circle: Circle)
       and first_end == aims[1].position
       and second_end == aims[0].position)
 
+  // Each hand goes the way that its aim says.
+  claim any k in 0..2 {
+    result.first == travel(starts[0], aims[k], circle)
+      and result.second == travel(starts[1], aims[1 - k], circle)
+  }
+
   // Neither pairing would have needed less travel.
   claim if hands is :interchangeable {
     every k in 0..2 {

@@ -90,6 +90,10 @@ fn run_move<E>(
     pulses.push(motors[second].turn(travel.second, circle))
   }
 
+  if pulses.any(count => count * design.hardware.pulse_gap() > move.ticks) {
+    panic("the rehearsal accepted a move that's too fast")
+  }
+
   if pulses.all(count => count == 0) {
     emit(:rest(move.ticks))
     return

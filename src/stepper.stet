@@ -39,6 +39,8 @@ pub fn interleave<E>(pulses: [Size], ticks: Ticks, emit: fn([u8]) fails E) {
 
 // Writes this bank's word of the next `count` rows. The accumulators stay in vector registers.
 simd fn Bank.run(edit self, ticks: Ticks, count: Size, edit rows: [u8], stride: Size) {
+  claim never allocates
+
   pulses = @pulses
   var errors = @errors
   for row in 0..count {

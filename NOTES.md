@@ -12,3 +12,16 @@
 4. Interchangeable hands take the pairing that needs less travel.
 5. Reversing through gear slack never builds up an error, however long the wall runs.
 6. No motor is ever stepped faster than its top speed.
+
+## Other rules
+- The clock has 24 hours and leading zeros. A stream counts minutes straight on, with no summer time. `play` follows the local time, and jumps to it at the end of a minute if it has changed.
+- Flourishes take turns in the order that they're written, beginning again with the first at 00:00. The wall holds the time until a flourish has just long enough left to end on the minute.
+- Each flourish is judged on all 1,440 minutes, even those that aren't its turn. It's rejected if it lasts over a minute, or if a move lacks time for a dial's longer travel plus the larger of its two slacks.
+- The top speed is rounded down to one step in a whole number of ticks, so `speed 300` with `ticks 1000` allows 250.
+- An angle is rounded to the nearest step. A move's length has to be a whole number of ticks.
+- Exactly half a turn goes clockwise. Slack doesn't count as travel in a pairing. If both pairings need the same travel, the one whose longer journey is shorter wins, and then the one that doesn't trade.
+- Pulses that take up slack are spread over the move with the others, so a reversing hand starts a little late.
+- With `--from`, hand 1 starts on each shape's first angle, and every gear has last turned clockwise.
+- `--after` refuses a stream whose wall has another size, steps or slack, or that doesn't end on this design's digits.
+- Steps, ticks, speed, slack, turns, columns and rows are each kept in 16 bits, so none can be above 65,535.
+- `frames` includes a stream's first and last moments. On damage, it stops after the frames of the records before it.

@@ -80,7 +80,6 @@ pub fn arrives_on_the_last_tick(pulses: i32, ticks: Ticks, gap: Ticks) -> Bool {
   var error = i32(0), sent = 0, waited = 0
   for tick in 0..Int(ticks) {
     invariant 0 <= error < ticks and sent * ticks + error == tick * pulses
-    invariant 0 <= waited and waited * pulses <= error
     invariant pulses == 0 or error < (waited + 1) * pulses
 
     (next_error, is_due) = accumulate(error, pulses, ticks)

@@ -14,6 +14,8 @@ pub data Move { line: Int, ticks: Ticks, to: Pose, ways: [Way; 2] }
 
 // Whichever hand goes to a shape's first position takes the first way.
 pub fn Move.aims(self, shape: Shape) -> [Aim; 2] {
+  claim every k in 0..2 { result[k].position == shape[k] and result[k].way == @ways[k] }
+
   [Aim { position: shape[0], way: @ways[0] }, Aim { position: shape[1], way: @ways[1] }]
 }
 

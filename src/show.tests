@@ -1,4 +1,4 @@
-import ./samples { at, lobby, wall_with }
+import ./samples { at, lobby, small_wall, wall_with }
 import ./wall { Wall }
 
 // The small wall's hands at this many minutes past midnight, worked out without its design.
@@ -46,6 +46,23 @@ table SampleWay    | words: Str {
 
 data SampleMove { first: u8, second: u8, slope: i8, ways: [SampleWay; 2] }
 
+// The small wall with two moves and a landing, all of one length. Its last motor is the worn one.
+fn sample_design(
+  moves: [SampleMove; 2],
+  landing: [SampleWay; 2],
+  hands: dial.Hands,
+  worn_slack: u8,
+  length: Str,
+) -> Design {
+  lines = moves.map(move => {
+    [first_way, second_way] = move.ways
+    "move {length} {move.first} + {move.slope} x {first_way.words}, {move.second} {second_way.words}"
+  })
+
+  text = wall_with([lines[0], lines[1], "land {length} {landing[0].words}, {landing[1].words}"])
+  Design.read(text.replace("interchangeable", hands.name) + "motor 5 1 2 slack {worn_slack}")
+}
+
 // Gives each move the fewest ticks that its rehearsal accepts, so any need that it overlooked
 // shows.
 fn tighten(edit design: Design) {
@@ -65,15 +82,117 @@ test "any accepted flourish lands exactly on the minute" (
   worn_slack: u8,
   start: Minute,
 ) {
-  lines = moves.map(move => {
-    "move 10ms {move.first} + {move.slope} x {move.ways[0].words}, {move.second} {move.ways[1].words}"
-  })
-
-  text = wall_with([lines[0], lines[1], "land 10ms {landing[0].words}, {landing[1].words}"])
-  var design =
-    Design.read(text.replace("interchangeable", hands.name) + "motor 5 1 2 slack {worn_slack}")
+  var design = sample_design(moves, landing, hands, worn_slack, "10ms")
   tighten(edit design)
   expect_time_every_minute(Show(design, start), 3)
+}
+
+// Returns each motor's pulses in each third of a minute, counting counterclockwise ones as
+// negative.
+fn pulses_by_third(edit show: Show) -> [[Int; 10]; 3] {
+  var sent = [[0; 10]; 3], tick = 0
+  show.run_minute(burst => match burst {
+    :rest(ticks) => tick += ticks
+    :pulses(_, directions, rows) => for row in rows.chunks(4) {
+      for motor in 0..10 {
+        if not stepper.has_bit(row, motor) { continue }
+        sent[tick / 2000][motor] += if stepper.has_bit(directions, motor) { 1 } else { -1 }
+      }
+
+      tick += 1
+    }
+  })
+
+  sent
+}
+
+fn plain_travel(from: Int, to: Int, way: SampleWay) -> Int {
+  (ahead, behind) = ((to - from).floor_mod(360), (from - to).floor_mod(360))
+  match way {
+    :nearest => if ahead <= behind { ahead } else { -behind }
+    :clockwise => ahead
+    :counterclockwise => -behind
+    :extra_turn => -behind - 360
+  }
+}
+
+// A model of one dial, written from the rules in README.md and NOTES.md.
+data PlainDial { at: [Int; 2], slack: [Int; 2], last_sign: [Int; 2] = [1, 1] }
+
+// Returns each motor's pulses.
+fn PlainDial.go(edit self, to: [Int; 2], ways: [SampleWay; 2], hands: dial.Hands) -> [Int; 2] {
+  pairings = List.filled_by(if hands is :distinct { 1 } else { 2 }, k => {
+    [plain_travel(@at[0], to[k], ways[k]), plain_travel(@at[1], to[1 - k], ways[1 - k])]
+  })
+
+  best = pairings.sorted_by(([a, b]) => (a.abs() + b.abs(), max(a.abs(), b.abs())))[0]
+  var pulses = best
+  for hand, travel in best {
+    @at[hand] += travel
+    if travel * @last_sign[hand] < 0 {
+      @last_sign[hand] = travel.sign()
+      pulses[hand] += travel.sign() * @slack[hand]
+    }
+  }
+
+  pulses
+}
+
+test "each motor gets the pulses that a model works out from the designer's numbers" (
+  moves: [SampleMove; 2],
+  landing: [SampleWay; 2],
+  hands: dial.Hands,
+  worn_slack: u8,
+  start: Minute,
+) {
+  var show = Show(sample_design(moves, landing, hands, worn_slack, "20s"), start)
+  var dials = small_wall_hands(start.since_midnight)
+    .map(shape => PlainDial { at: [shape[0], shape[1]], slack: [5, 5] })
+  dials[4].slack[1] = worn_slack
+
+  for elapsed in 1..=2 {
+    digits = small_wall_hands(start.since_midnight + elapsed)
+    for third, sent in pulses_by_third(edit show) {
+      for column in 0..5 {
+        expected = if moves.get(third) is some(move) {
+          angle = Int(move.first) + Int(move.slope) * (column - 2)
+          dials[column].go([angle, move.second], move.ways, hands)
+        } else {
+          dials[column].go([digits[column][0], digits[column][1]], landing, hands)
+        }
+
+        expect [sent[2 * column], sent[2 * column + 1]] == expected
+      }
+    }
+  }
+}
+
+test "the wall shows the pattern that the designer wrote" {
+  var show = Show(Design.read(wall_with(["move 20s 100 + 10 x, 200", "land 40s"])), at("12:00"))
+  var wall = Wall(show.setup()), shown = List<u16>()
+  show.run_minute(burst => {
+    wall.run(burst, 0, burst.ticks())
+    if wall.ticks == 2000 { shown = wall.positions() }
+  })
+
+  expect shown == [80, 200, 90, 200, 100, 200, 110, 200, 120, 200]
+}
+
+test "in a spin, each hand turns its own way" {
+  var show = Show(Design.read(wall_with(["spin 20s cw 2, ccw 2", "land 20s"])), at("12:00"))
+  expect pulses_by_third(edit show)[1] == [720, -725, 720, -725, 720, -725, 720, -725, 720, -725]
+}
+
+test "flourishes take turns, and begin again with the first at midnight" {
+  var text = copy small_wall
+  for degrees in 1..=7 {
+    text.add("flourish f\n  move 20s 225, {225 + degrees}\n  land 40s\n")
+  }
+
+  var show = Show(Design.read(text.replace("slack 5", "slack 0")), at("23:54"))
+
+  // Motor 5 is the colon's second hand, which each flourish moves by its own number.
+  expect List.filled_by(8, _ => pulses_by_third(edit show)[0][5]) == [7, 1, 2, 3, 4, 5, 1, 2]
 }
 
 test "in the lobby, no motor is too fast, and all that move in a landing end on its last tick" {

@@ -14,7 +14,7 @@
 6. No motor is ever stepped faster than its top speed.
 
 ## Other rules
-- The clock has 24 hours and leading zeros. A stream counts minutes straight on, with no summer time. `play` follows the local time, and jumps to it at the end of a minute if it has changed.
+- The clock has 24 hours and leading zeros. A stream counts minutes straight on, with no summer time. `play` follows the local time, and jumps to it at the end of a minute if they differ by more than a frame, which is 40 ms, or are in different minutes.
 - Flourishes take turns in the order that they're written, beginning again with the first at 00:00. The wall holds the time until a flourish has just long enough left to end on the minute.
 - Each flourish is judged on all 1,440 minutes, even those that aren't its turn. It's rejected if it lasts over a minute, or if a move lacks time for a dial's longer travel plus the larger of its two slacks.
 - The top speed is rounded down to one step in a whole number of ticks, so `speed 300` with `ticks 1000` allows 250.

@@ -11,6 +11,7 @@ import ./show { Show }
 import ./wall { Wall }
 
 const frame_rate = 25
+const frame_time = 1s / frame_rate
 const clear_screen = "\u{1b}[2J"
 const go_to_top = "\u{1b}[H"
 
@@ -44,7 +45,7 @@ pub fn play(design: Design, from: Minute?) {
   loop { play_until_clock_jumps(design, source) }
 }
 
-// The clock jumps when summer time begins, or when the machine has been asleep.
+// The clock jumps when summer time begins, when it's set, or when the machine has been asleep.
 fn play_until_clock_jumps(design: Design, source: TimeSource) {
   (minute, passed) = source.now()
   start = Clock.monotonic() - passed
@@ -55,14 +56,18 @@ fn play_until_clock_jumps(design: Design, source: TimeSource) {
     show.run_minute(
       burst => camera.watch(edit wall, burst, seen => draw(seen, start + seen.elapsed()))
     )
-    if source.now().0 != show.minute { return }
+
+    // A small jump leaves the clock in the same minute as the wall, but not as far into it.
+    (clock_minute, clock_passed) = source.now()
+    jump = clock_passed - (Clock.monotonic() - (start + wall.elapsed()))
+    if clock_minute != show.minute or not (-frame_time <= jump <= frame_time) { return }
   }
 }
 
 // Frames that are late are dropped, which is how the wall catches up with a minute that has begun.
 fn draw(wall: Wall, due: MonotonicTime) {
   wait = due - Clock.monotonic()
-  if wait < -1s / frame_rate { return }
+  if wait < -frame_time { return }
   if tasks.sleep(max(wait, 0s)) is not :woke { fail NoAnswer {} }
   io.write_stdout(go_to_top + frame.braille(wall))
 }

@@ -1,7 +1,7 @@
 // These tests run the real main on a simulated machine.
 import tasks
 import server/scenarios {
-  CommandResult, read_file, read_file_bytes, run_command, start_command, write_file,
+  CommandResult, move_clock, read_file, read_file_bytes, run_command, start_command, write_file,
 }
 import ./samples { lobby, wall_with }
 
@@ -132,15 +132,50 @@ test "play draws the stream's frames as their times come" with scenarios {
   })
 }
 
+fn sleep_until_midnight_utc() {
+  _ = tasks.sleep(24h - Duration.from_ms(Clock.now().ms() % 24h.ms()))
+}
+
 test "play joins the local time partway through a minute" with scenarios {
   with_designs(() => {
-    _ = tasks.sleep(24h - Duration.from_ms(Clock.now().ms() % 24h.ms()) + 20s)
+    sleep_until_midnight_utc()
+    _ = tasks.sleep(20s)
     process = start_command("TZ=JST-9 play small", has_terminal: true)
     _ = tasks.sleep(1.02s)
     expect process.stdout().ends_with("09:00:21.000\n")
     expect not process.stdout().contains("09:00:19.000")
     process.signal(:term)
     expect process.wait_for_exit(1s) == 143
+  })
+}
+
+test "play follows a jump of the local clock when its minute ends" with scenarios {
+  (jump, time, restarts) = each(
+    (0s, "09:01:01", 0),
+    (1h, "10:01:01", 1),
+    (-1h, "08:01:01", 1),
+    (30s, "09:01:31", 1),
+    (-30s, "09:00:31", 1),
+    (1s, "09:01:02", 1),
+  )
+  with_designs(() => {
+    sleep_until_midnight_utc()
+    _ = tasks.sleep(57s)
+    process = start_command("TZ=JST-9 play small", has_terminal: true)
+    _ = tasks.sleep(1.02s)
+    move_clock(jump)
+    _ = tasks.sleep(1s)
+    expect process.stdout().lines().last() == "09:00:59.000"
+    _ = tasks.sleep(2s)
+    expect process.stdout().lines().last() == "{time}.000"
+    expect process.stdout().count("\u{1b}[2J") == 1 + restarts
+    process.signal(:term)
+    expect process.wait_for_exit(1s) == 143
+
+    // The hands have jumped too, and not just the line below them.
+    expect run_command("steps small --from {time[..5]} -o stream") == CommandResult {}
+    drawing = run_command("frames stream --format braille --at {time[6..]}s").stdout
+    expect drawing.ends_with("{time}.000\n") and process.stdout().ends_with(drawing)
   })
 }
 

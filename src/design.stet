@@ -6,7 +6,10 @@ import ./minute { Minute }
 import ./outline { Mistake, Outline }
 
 pub data Design { hardware: Hardware, face: Face, flourishes: List<Flourish> }
-  where flourishes.size > 0
+  where flourishes.size > 0,
+    face.circle == hardware.circle,
+    hardware.slack.size == face.grid.motors(),
+    every flourish in flourishes { flourish.suits(face) }
 
 pub fn Design.read(text: Str) -> Design {
   sections = Outline.read(text)
@@ -19,6 +22,12 @@ pub fn Design.read(text: Str) -> Design {
 
 // Returns each dial's shape in a pose of the flourish that runs during this minute.
 pub fn Design.shapes(self, pose: Pose, minute: Minute) -> List<Shape> {
+  claim never panics
+  claim if pose is :pattern(shapes) { result == shapes }
+  claim if pose.suits(@face) {
+    result.size == @face.grid.dials() and face.are_on_circle(result, @hardware.circle)
+  }
+
   match pose {
     :old_time => @face.spell(minute)
     :pattern(shapes) => shapes

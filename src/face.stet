@@ -8,22 +8,59 @@ import ./outline { Line, Outline, Section }
 // Where one dial's hands point.
 pub type Shape = [Position; 2]
 
-// Rows of dials, all of one length.
-data Glyph { rows: List<List<Shape>> } where rows.size > 0
+// Whether every hand is on one of the circle's steps.
+pub fn are_on_circle(shapes: [Shape], circle: Circle) -> Bool {
+  shapes.all(shape => shape[0] < circle and shape[1] < circle)
+}
+
+data Glyph { rows: List<List<Shape>> }
+  where rows.size > 0 and every row in rows { row.size == rows[0].size }
 
 fn Glyph.width(self) -> Size { @rows[0].size }
 
-// A digit holds its place in HHMM.
-type Panel = digit(Int) | fixed(Glyph)
+spec fn Glyph.is_on(self, circle: Circle) -> Bool {
+  every row in @rows { are_on_circle(row, circle) }
+}
 
-pub type Face { pub readonly grid: Grid, digits: List<Glyph>, panels: List<Panel> }
+// A digit holds its place in HHMM.
+type Panel = digit(Place) | fixed(Glyph)
+type Place = Int where 0 <= it < 4
+
+spec fn Panel.width(self, digit_width: Int) -> Int {
+  if self is :fixed(glyph) { glyph.width() } else { digit_width }
+}
+
+pub type Face {
+  pub readonly grid: Grid,
+  pub readonly circle: Circle,
+  digits: List<Glyph>,
+  panels: List<Panel>,
+}
+  // Whichever digits are shown, the glyphs fill the grid exactly.
+  claim @digits.size == 10
+  claim every glyph in @digits {
+    glyph.rows.size == @grid.rows and glyph.is_on(@circle) and glyph.width() == @digits[0].width()
+  }
+  claim every panel in @panels {
+    if panel is :fixed(glyph) { glyph.rows.size == @grid.rows and glyph.is_on(@circle) }
+  }
+  claim @panels.sum(panel => panel.width(@digits[0].width())) == @grid.columns
 
 // Returns each dial's shape, in reading order.
 pub fn Face.spell(self, minute: Minute) -> List<Shape> {
+  claim never panics
+  claim result.size == @grid.dials() and are_on_circle(result, @circle)
+
   digits = minute.digits()
   var shapes = List<Shape>()
   for row in 0..@grid.rows {
-    for panel in @panels {
+    invariant shapes.size == row * @grid.columns and are_on_circle(shapes, @circle)
+
+    for done, panel in @panels {
+      invariant are_on_circle(shapes, @circle)
+      invariant shapes.size
+        == row * @grid.columns + @panels[..done].sum(each => each.width(@digits[0].width()))
+
       match panel {
         :digit(place) => shapes.extend(@digits[digits[place]].rows[row])
         :fixed(glyph) => shapes.extend(glyph.rows[row])
@@ -35,7 +72,7 @@ pub fn Face.spell(self, minute: Minute) -> List<Shape> {
 }
 
 pub fn Face.read(design: Outline, circle: Circle) -> Face {
-  glyphs = read_glyphs(design, read_shapes(design, circle))
+  glyphs = read_glyphs(design, circle)
   section = design.only(:face)
   line = section.heading
   layout = section.value().char_list()
@@ -65,7 +102,7 @@ pub fn Face.read(design: Outline, circle: Circle) -> Face {
 
   (some(columns), some(rows)) = (Count.of(width), Count.of(height))
     else fail line.mistake("a wall has at most {max_count} dials each way")
-  Face { grid: Grid { columns, rows }, digits, panels }
+  Face { grid: Grid { columns, rows }, circle, digits, panels }
 }
 
 fn find_glyph(glyphs: Map<Char, Glyph>, name: Char, line: Line) -> Glyph {
@@ -77,7 +114,13 @@ fn read_name(line: Line, word: Str) -> Char {
   name
 }
 
+spec fn is_palette_on(shapes: Map<Char, Shape>, circle: Circle) -> Bool {
+  every _, shape in shapes { shape[0] < circle and shape[1] < circle }
+}
+
 fn read_shapes(design: Outline, circle: Circle) -> Map<Char, Shape> {
+  claim if succeeds { is_palette_on(result, circle) }
+
   var shapes = Map<Char, Shape>()
   for section in design.all(:shape) {
     line = section.heading
@@ -94,7 +137,12 @@ fn read_shapes(design: Outline, circle: Circle) -> Map<Char, Shape> {
   shapes
 }
 
-fn read_glyphs(design: Outline, shapes: Map<Char, Shape>) -> Map<Char, Glyph> {
+fn read_glyphs(design: Outline, circle: Circle) -> Map<Char, Glyph> {
+  claim if succeeds {
+    every _, glyph in result { glyph.is_on(circle) }
+  }
+
+  shapes = read_shapes(design, circle)
   var glyphs = Map<Char, Glyph>()
   for section in design.all(:glyphs) {
     line = section.heading
@@ -110,6 +158,10 @@ fn read_glyphs(design: Outline, shapes: Map<Char, Shape>) -> Map<Char, Glyph> {
 
 // A section draws its glyphs side by side, so each has one word of every line.
 fn read_glyph(section: Section, index: Size, shapes: Map<Char, Shape>) -> Glyph {
+  claim every circle: Circle {
+    if succeeds and is_palette_on(shapes, circle) { result.is_on(circle) }
+  }
+
   var rows = List<List<Shape>>()
   for line in section.body {
     if line.words.size != section.heading.words.size {

@@ -2,13 +2,19 @@
 import time
 import ./angle
 import ./dial { Aim, Way }
-import ./face { Shape }
+import ./face { Face, Shape }
 import ./formula { Formula }
 import ./hardware { Grid, Hardware, max_count }
 import ./outline { Line, Section }
 import ./stepper { Ticks }
 
 pub type Pose = old_time | pattern(List<Shape>) | new_time
+
+// Whether the pose has a shape for each of this face's dials.
+pub fn Pose.suits(self, layout: Face) -> Bool {
+  :pattern(shapes) = self else return true
+  shapes.size == layout.grid.dials() and face.are_on_circle(shapes, layout.circle)
+}
 
 pub data Move { line: Int, ticks: Ticks, to: Pose, ways: [Way; 2] }
 
@@ -23,6 +29,8 @@ pub data Flourish { name: Text, moves: List<Move> }
   where moves.size > 0 and moves[moves.size - 1].to is :new_time
 
 pub fn Flourish.ticks(self) -> Int { @moves.sum(move => Int(move.ticks)) }
+
+pub fn Flourish.suits(self, layout: Face) -> Bool { @moves.all(move => move.to.suits(layout)) }
 
 pub fn Flourish.read(section: Section, grid: Grid, hardware: Hardware) -> Flourish {
   name = section.value()

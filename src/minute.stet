@@ -9,6 +9,10 @@ pub fn Minute.next(self) -> Minute {
 }
 
 pub fn Minute.digits(self) -> [Int; 4] {
+  claim every digit in result { 0 <= digit <= 9 }
+  claim result[2] < 6
+    and 60 * (10 * result[0] + result[1]) + 10 * result[2] + result[3] == @since_midnight
+
   (hour, minute) = (@since_midnight / 60, @since_midnight % 60)
   [hour / 10, hour % 10, minute / 10, minute % 10]
 }

@@ -49,6 +49,7 @@ pub type Face {
 // Returns each dial's shape, in reading order.
 pub fn Face.spell(self, minute: Minute) -> List<Shape> {
   claim never panics
+  claim terminates
   claim result.size == @grid.dials() and are_on_circle(result, @circle)
 
   digits = minute.digits()
@@ -57,10 +58,11 @@ pub fn Face.spell(self, minute: Minute) -> List<Shape> {
     invariant shapes.size == row * @grid.columns and are_on_circle(shapes, @circle)
 
     for done, panel in @panels {
-      invariant are_on_circle(shapes, @circle)
+      invariant shapes.size <= @grid.dials() and are_on_circle(shapes, @circle)
       invariant shapes.size
         == row * @grid.columns + @panels[..done].sum(each => each.width(@digits[0].width()))
 
+      prove @panels[..done + 1].sum(each => each.width(@digits[0].width())) <= @grid.columns
       match panel {
         :digit(place) => shapes.extend(@digits[digits[place]].rows[row])
         :fixed(glyph) => shapes.extend(glyph.rows[row])

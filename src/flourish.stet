@@ -30,6 +30,13 @@ pub data Flourish { name: Text, moves: List<Move> }
 
 pub fn Flourish.ticks(self) -> Int { @moves.sum(move => Int(move.ticks)) }
 
+// The pose that the wall is in when this many of the moves are done.
+pub spec fn Flourish.pose_after(self, done: Int) -> Pose {
+  require 0 <= done <= @moves.size
+
+  if done == 0 { :old_time } else { @moves[done - 1].to }
+}
+
 pub fn Flourish.suits(self, layout: Face) -> Bool { @moves.all(move => move.to.suits(layout)) }
 
 pub fn Flourish.read(section: Section, grid: Grid, hardware: Hardware) -> Flourish {

@@ -29,6 +29,19 @@ test "a flourish that fails only twice a day is rejected" {
   })
 }
 
+// The first digit goes 20 steps, from a 2 to a 0, at midnight, and otherwise 10 at most.
+test "a flourish that fails only on the way to midnight is rejected" {
+  expect verdict_on(wall_with(["land 1.9s"]) + "motor 1 1 1 slack 75") == :accepted(100)
+  expect verdict_on(wall_with(["land 1.9s"]) + "motor 1 1 1 slack 76") == :too_fast(Shortfall {
+    line: 26,
+    column: 1,
+    row: 1,
+    due: at("00:00"),
+    needed: 96,
+    possible: 95,
+  })
+}
+
 test "a move between two patterns is judged too" {
   expect verdict_on(wall_with(["move 5s 0", "spin 7s ccw 1", "land 5s"]))
     == :too_fast(Shortfall { line: 27, column: 1, row: 1, due: none, needed: 365, possible: 350 })

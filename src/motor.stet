@@ -15,6 +15,13 @@ pub fn Motor.gear(self) -> Gear { Gear.engaged(@position, @slack, @direction) }
 pub fn Motor.turn(edit self, travel: Travel, circle: Circle) -> Size {
   // A flourish is judged by this bound.
   claim result <= travel.abs() + @slack
+  claim if travel == 0 {
+    result == 0 and self == old self
+  } else {
+    @position == dial.ends_at(old @position, travel, circle)
+  }
+
+  claim @slack == old @slack
 
   if travel == 0 { return 0 }
 

@@ -218,6 +218,13 @@ test "in the lobby, no motor is too fast, and all that move in a landing end on 
   }
 }
 
+test "a minute whose output fails leaves the show as it was" {
+  var show = Show(Design.read(wall_with(["move 30s 300", "land 30s"])), at("12:00"))
+  before = show.setup()
+  expect show.run_minute(_ => fail NoAnswer {}) fails NoAnswer
+  expect show.setup() == before
+}
+
 test "a show resumes only on its own hardware and digits" {
   text = wall_with(["land 2s"])
   var setup = Show(Design.read(text), at("12:00")).setup()

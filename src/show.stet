@@ -126,6 +126,15 @@ pub fn Show.run_minute<E>(edit self, emit: fn(Burst) fails E) {
   (@motors, @minute) = (motors, @minute.next())
 }
 
+// Runs a minute and drops its pulses. Its claim is the one that `run_minute` would have, if that
+// didn't also cover each caller's `emit`.
+pub fn Show.skip_minute(edit self) {
+  claim never panics
+  claim terminates
+
+  @run_minute(_ => {})
+}
+
 // Whether the move has time for both of a dial's hands, from where they really are.
 spec fn has_time(design: Design, minute: Minute, move: Move, motors: [Motor], index: Int) -> Bool {
   require move.to.suits(design.face), motors.size == design.face.grid.motors()

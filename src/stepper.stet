@@ -2,6 +2,7 @@
 //
 // Each motor has an error accumulator, as in Bresenham's line algorithm. Every tick adds the
 // motor's pulse count to it, and when that reaches the move's tick count, the motor gets a pulse.
+part proofs/stepper
 
 // A move lasts a minute at most, and a second has at most 65,535 ticks.
 pub type Ticks = i32 where 1 <= it <= 60 * 65_535
@@ -14,6 +15,24 @@ const lanes = 32
 // The state of as many motors as fill one word of a row.
 data Bank { pulses: [i32; lanes] = [0; lanes], errors: [i32; lanes] = [0; lanes] }
 
+// Whether the accumulators are as they should be when this many ticks are done.
+spec fn Bank.is_at(self, done: Int, ticks: Ticks) -> Bool {
+  every k in 0..lanes {
+    0 <= @pulses[k] <= ticks and @errors[k] == error_after(done, @pulses[k], ticks)
+  }
+}
+
+spec fn error_after(done: Int, pulses: Int, ticks: Ticks) -> Int {
+  opaque
+  done * pulses % ticks
+}
+
+// By the end of each tick, a motor has had its share of its pulses, rounded down.
+pub spec fn gets_pulse(tick: Int, pulses: Int, ticks: Ticks) -> Bool {
+  opaque
+  (tick + 1) * pulses / ticks > tick * pulses / ticks
+}
+
 // A row has a bit for each motor, lowest first, and is padded to whole 32-bit words.
 pub fn row_size(motors: Size) -> Size { motors.ceil_div(lanes) * 4 }
 
@@ -21,40 +40,172 @@ pub fn has_bit(row: [u8], motor: Size) -> Bool { (row[motor / 8] >> (motor % 8))
 
 pub fn set_bit(edit row: [u8], motor: Size) { row[motor / 8] |= u8(1) << (motor % 8) }
 
+// Whether a motor's bit is set in one of a series of rows.
+pub spec fn is_set(rows: [u8], stride: Int, row: Int, motor: Int) -> Bool {
+  opaque
+  motor >= 0 and rows.get(row * stride + motor / 8) is some(byte) and (byte >> (motor % 8)) & 1 == 1
+}
+
 // Passes `emit` a row for each tick, up to `max_rows` at a time. A set bit is a pulse.
 pub fn interleave<E>(pulses: [Size], ticks: Ticks, emit: fn([u8]) fails E) {
   require pulses.all(count => count <= ticks)
 
-  var banks = List.filled(pulses.size.ceil_div(lanes), Bank {})
-  for motor, count in pulses { banks[motor / lanes].pulses[motor % lanes] = i32(count) }
-
+  var banks = load_banks(pulses, ticks)
   stride = row_size(pulses.size)
   var rows = List.filled(min(max_rows, Int(ticks)) * stride, u8(0))
-  for done in 0..Int(ticks) by max_rows {
+  var done: Size = 0
+  while done < ticks {
+    invariant are_running(banks, pulses, ticks, done)
+
     count = min(max_rows, ticks - done)
-    for i in 0..banks.size { banks[i].run(ticks, count, edit rows[4 * i..], stride) }
+    run_banks(edit banks, pulses, ticks, proof_only(done), count, edit rows[..count * stride])
     emit(rows[..count * stride])
+    done += count
   }
 }
 
-// Writes this bank's word of the next `count` rows. The accumulators stay in vector registers.
-simd fn Bank.run(edit self, ticks: Ticks, count: Size, edit rows: [u8], stride: Size) {
+// Whether the banks hold these motors, and have run for `done` ticks.
+spec fn are_running(banks: [Bank], pulses: [Size], ticks: Ticks, done: Int) -> Bool {
+  banks.size == pulses.size.ceil_div(lanes)
+    and (every bank in banks { bank.is_at(done, ticks) })
+    and every motor, count in pulses { banks[motor / lanes].pulses[motor % lanes] == count }
+}
+
+fn load_banks(pulses: [Size], ticks: Ticks) -> List<Bank> {
+  proved require every count in pulses { count <= ticks }
+
+  claim are_running(result, pulses, ticks, 0)
+
+  var banks = List.filled(pulses.size.ceil_div(lanes), Bank {})
+  for motor, count in pulses {
+    invariant every bank in banks {
+      every k in 0..lanes { 0 <= bank.pulses[k] <= ticks and bank.errors[k] == 0 }
+    }
+
+    invariant every loaded in 0..motor {
+      banks[loaded / lanes].pulses[loaded % lanes] == pulses[loaded]
+    }
+
+    banks[motor / lanes].pulses[motor % lanes] = i32(count)
+  }
+
+  banks
+}
+
+// Writes the rows of the next `count` ticks.
+fn run_banks(
+  edit banks: [Bank],
+  pulses: [Size],
+  ticks: Ticks,
+  done: ProofOnly<Size>,
+  count: Size,
+  edit rows: [u8],
+) {
+  proved require are_running(banks, pulses, ticks, done), rows.size == count * row_size(pulses.size)
+
+  claim are_running(banks, pulses, ticks, done + count)
+  claim every row in 0..count {
+    every motor in 0..pulses.size {
+      is_set(rows, row_size(pulses.size), row, motor)
+        == gets_pulse(done + row, pulses[motor], ticks)
+    }
+  }
+
+  stride = row_size(pulses.size)
+  for i in 0..banks.size {
+    invariant every j in 0..banks.size { banks[j].pulses == (old banks)[j].pulses }
+    invariant every j in 0..i { banks[j].is_at(done + count, ticks) }
+    invariant every j in i..banks.size { banks[j].is_at(done, ticks) }
+    invariant every row in 0..count {
+      every motor in 0..min(lanes * i, pulses.size) {
+        is_set(rows, stride, row, motor) == gets_pulse(done + row, pulses[motor], ticks)
+      }
+    }
+
+    banks[i].run(i, ticks, proof_only(done), count, edit rows, stride)
+  }
+}
+
+// Writes word `index` of the next `count` rows. The accumulators stay in vector registers.
+simd fn Bank.run(
+  edit self,
+  index: Size,
+  ticks: Ticks,
+  done: ProofOnly<Size>,
+  count: Size,
+  edit rows: [u8],
+  stride: Size,
+) {
+  proved require @is_at(done, ticks), 4 * index + 4 <= stride, rows.size == count * stride
+
   claim never allocates
+  claim never panics
+  claim @pulses == old @pulses and @is_at(done + count, ticks)
+  claim every row in 0..count {
+    every motor in 0..8 * stride {
+      is_set(rows, stride, row, motor)
+        == if motor / lanes == index {
+          gets_pulse(done + row, @pulses[motor % lanes], ticks)
+        } else {
+          is_set(old rows, stride, row, motor)
+        }
+    }
+  }
 
   pulses = @pulses
   var errors = @errors
   for row in 0..count {
+    invariant every k in 0..lanes { errors[k] == error_after(done + row, pulses[k], ticks) }
+    invariant every each in 0..count {
+      every motor in 0..8 * stride {
+        is_set(rows, stride, each, motor)
+          == if each < row and motor / lanes == index {
+            gets_pulse(done + each, pulses[motor % lanes], ticks)
+          } else {
+            is_set(old rows, stride, each, motor)
+          }
+      }
+    }
+
     var word = u32(0)
+    proof zero_has_no_bits()
     for k in 0..lanes {
+      invariant every j in 0..k { errors[j] == error_after(done + row + 1, pulses[j], ticks) }
+      invariant every j in k..lanes { errors[j] == error_after(done + row, pulses[j], ticks) }
+      invariant every j in 0..lanes {
+        has_bit32(word, j) == (j < k and gets_pulse(done + row, pulses[j], ticks))
+      }
+
       (error, is_due) = accumulate(errors[k], pulses[k], ticks)
+      proof accumulator_keeps_the_remainder(done + row, pulses[k], ticks)
+      proof set_bit_if32(word, k, is_due)
       errors[k] = error
       word |= if is_due { u32(1) << k } else { 0 }
     }
 
-    rows.store_le32(row * stride, word)
+    store_word(edit rows, stride, row, index, word)
   }
 
   @errors = errors
+}
+
+inline fn store_word(edit rows: [u8], stride: Size, row: Size, index: Size, word: u32) {
+  proved require 4 * index + 4 <= stride, (row + 1) * stride <= rows.size
+
+  claim every each in 0..rows.size {
+    every motor in 0..8 * stride {
+      is_set(rows, stride, each, motor)
+        == if each == row and motor / lanes == index {
+          has_bit32(word, motor % lanes)
+        } else {
+          is_set(old rows, stride, each, motor)
+        }
+    }
+  } by {
+    stored_bit(old rows, rows, stride, row, index, word, each, motor)
+  }
+
+  rows.store_le32(row * stride + 4 * index, word)
 }
 
 // Runs one motor for one tick, and returns its new error and whether it gets a pulse. The operators

@@ -1,0 +1,47 @@
+part of stepper
+
+// Storing a word sets the bits of its 32 motors in one row, and no others.
+proof fn stored_bit(
+  before: [u8],
+  after: [u8],
+  stride: Int,
+  row: Int,
+  index: Int,
+  word: u32,
+  each: Int,
+  motor: Int,
+) {
+  spec at = row * stride + 4 * index
+
+  require 0 <= index, 4 * index + 4 <= stride, 0 <= row, (row + 1) * stride <= after.size
+  require 0 <= each, 0 <= motor < 8 * stride
+  require after.size == before.size, after.load_le32(at) == word
+  require every i in 0..after.size { at <= i < at + 4 or after[i] == before[i] }
+
+  claim is_set(after, stride, each, motor)
+    == if each == row and motor / lanes == index {
+      has_bit32(word, motor % lanes)
+    } else {
+      is_set(before, stride, each, motor)
+    }
+
+  if each == row and motor / lanes == index {
+    prove every k in 0..32 {
+      has_bit32(word, k) == ((u8.wrap(word >> (8 * (k / 8))) >> (k % 8)) & 1 == 1)
+    } by bits
+
+    prove every i in 0..4 { after[at + i] == u8.wrap(word >> (8 * i)) }
+    prove each * stride + motor / 8 == at + motor % 32 / 8 and motor % 32 % 8 == motor % 8
+  } else {
+    prove not (at <= each * stride + motor / 8 < at + 4)
+  }
+}
+
+proof fn accumulator_keeps_the_remainder(tick: Int, pulses: Int, ticks: Ticks) {
+  require 0 <= tick, 0 <= pulses <= ticks
+
+  spec sum = error_after(tick, pulses, ticks) + pulses
+  claim 0 <= error_after(tick, pulses, ticks) < ticks
+  claim gets_pulse(tick, pulses, ticks) == (sum >= ticks)
+  claim error_after(tick + 1, pulses, ticks) == if sum >= ticks { sum - ticks } else { sum }
+}

@@ -1,5 +1,6 @@
 // Takes frames of the wall at regular times, as bursts run on it.
-import ./wall { Burst, Wall }
+import ./tape { Burst }
+import ./wall { Wall }
 
 pub type FrameRate = u32 where it > 0
 

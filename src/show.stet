@@ -8,7 +8,8 @@ import ./minute { Minute }
 import ./motor { Motor }
 import ./rehearsal { Verdict }
 import ./stepper
-import ./wall { Burst, Setup }
+import ./tape { Burst, Tape, Track }
+import ./wall { Setup }
 
 pub data Rejection { flourish: Text, verdict: Verdict }
 
@@ -108,11 +109,13 @@ pub fn Show.run_minute<E>(edit self, emit: fn(Burst) fails E) {
 
   flourish = @design.flourishes[@minute.since_midnight % @design.flourishes.size]
   rest = 60 * @design.hardware.tick_rate - flourish.ticks()
-  if rest > 0 { emit(:rest(rest)) }
+  var sent: Tape = proof_only(@motors.map(_ => Track()))
+  if rest > 0 { tape.send(:rest(rest), edit sent, emit) }
 
   // If `emit` fails, the show stays on its minute, since no flourish was judged from anywhere else.
   var motors = copy @motors
   for done, move in flourish.moves {
+    invariant sent.size == motors.size
     invariant are_posed(
       motors,
       @design.shapes(flourish.pose_after(done), @minute),
@@ -120,7 +123,7 @@ pub fn Show.run_minute<E>(edit self, emit: fn(Burst) fails E) {
     )
 
     proof rehearsal_covers(@design, @minute, flourish.pose_after(done), move, motors)
-    run_move(@design, @minute, move, edit motors, emit)
+    run_move(@design, @minute, move, edit motors, edit sent, emit)
   }
 
   (@motors, @minute) = (motors, @minute.next())
@@ -206,11 +209,13 @@ fn run_move<E>(
   minute: Minute,
   move: Move,
   edit motors: [Motor],
+  edit sent: Tape,
   emit: fn(Burst) fails E,
 ) {
-  proved require can_run(design, minute, move, motors)
+  proved require can_run(design, minute, move, motors), sent.size == motors.size
 
   claim are_posed(motors, design.shapes(move.to, minute), design.hardware)
+  claim sent.size == motors.size
 
   pulses = turn_motors(design, minute, move, edit motors)
   if pulses.any(count => count * design.hardware.pulse_gap() > move.ticks) {
@@ -218,14 +223,11 @@ fn run_move<E>(
   }
 
   if pulses.all(count => count == 0) {
-    emit(:rest(move.ticks))
+    tape.send(:rest(move.ticks), edit sent, emit)
     return
   }
 
-  directions = direction_row(motors)
-  stepper.interleave(pulses, move.ticks, rows => {
-    emit(:pulses(rows.size / directions.size, directions, rows))
-  })
+  stepper.interleave(pulses, direction_row(motors), move.ticks, edit sent, emit)
 }
 
 fn direction_row(motors: [Motor]) -> List<u8> {

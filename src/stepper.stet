@@ -4,6 +4,9 @@
 // motor's pulse count to it, and when that reaches the move's tick count, the motor gets a pulse.
 part proofs/stepper
 
+import ./gear { Direction }
+import ./tape { Burst, Tape, Track }
+
 // A move lasts a minute at most, and a second has at most 65,535 ticks.
 pub type Ticks = i32 where 1 <= it <= 60 * 65_535
 
@@ -46,20 +49,51 @@ pub spec fn is_set(rows: [u8], stride: Int, row: Int, motor: Int) -> Bool {
   motor >= 0 and rows.get(row * stride + motor / 8) is some(byte) and (byte >> (motor % 8)) & 1 == 1
 }
 
-// Passes `emit` a row for each tick, up to `max_rows` at a time. A set bit is a pulse.
-pub fn interleave<E>(pulses: [Size], ticks: Ticks, emit: fn([u8]) fails E) {
-  require pulses.all(count => count <= ticks)
+// A motor's pulses, spread evenly over a move.
+pub spec fn spread(pulses: Int, direction: Direction, ticks: Ticks) -> Track {
+  range_list(0, ticks)
+    .map(tick => if gets_pulse(tick, pulses, ticks) { some(direction) } else { none })
+}
+
+// Sends each motor its pulses, in bursts of up to `max_rows` ticks.
+pub fn interleave<E>(
+  pulses: [Size],
+  directions: [u8],
+  ticks: Ticks,
+  edit sent: Tape,
+  emit: fn(Burst) fails E,
+) {
+  require pulses.all(count => count <= ticks), directions.size == row_size(pulses.size)
+  proved require sent.size == pulses.size
+
+  claim sent.size == pulses.size
+  claim if succeeds {
+    every motor, count in pulses {
+      sent[motor] == (old sent)[motor] + spread(count, tape.direction_in(directions, motor), ticks)
+    }
+  }
 
   var banks = load_banks(pulses, ticks)
   stride = row_size(pulses.size)
   var rows = List.filled(min(max_rows, Int(ticks)) * stride, u8(0))
   var done: Size = 0
   while done < ticks {
-    invariant are_running(banks, pulses, ticks, done)
+    invariant done <= ticks and sent.size == pulses.size and are_running(banks, pulses, ticks, done)
+    invariant every motor in 0..pulses.size {
+      sent[motor]
+        == (old sent)[motor]
+          + spread(pulses[motor], tape.direction_in(directions, motor), ticks)[..done]
+    }
 
     count = min(max_rows, ticks - done)
     run_banks(edit banks, pulses, ticks, proof_only(done), count, edit rows[..count * stride])
-    emit(rows[..count * stride])
+    burst = Burst.pulses(count, directions, rows[..count * stride])
+    prove every motor in 0..pulses.size {
+      burst.track(motor)
+        == spread(pulses[motor], tape.direction_in(directions, motor), ticks)[done..done + count]
+    }
+
+    tape.send(burst, edit sent, emit)
     done += count
   }
 }

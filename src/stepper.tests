@@ -1,6 +1,12 @@
 fn all_rows(pulses: [Size], ticks: Ticks) -> List<u8> {
   var rows = List<u8>()
-  interleave(pulses, ticks, more => rows.extend(more))
+  var sent: Tape = proof_only(pulses.map(_ => Track()))
+  directions = List.filled(row_size(pulses.size), u8(0))
+  interleave(pulses, directions, ticks, edit sent, burst => {
+    :pulses(_, _, more) = burst else panic("a move has no rests")
+    rows.extend(more)
+  })
+
   rows
 }
 

@@ -19,7 +19,8 @@ import ./hardware { Count, Grid }
 import ./minute { Minute, minutes_per_day }
 import ./motor { Motor }
 import ./stepper
-import ./wall { Burst, Setup }
+import ./tape { Burst }
+import ./wall { Setup }
 
 const magic = "CLK1"
 

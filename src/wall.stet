@@ -5,20 +5,11 @@ import ./hardware { Count, Grid }
 import ./minute { Minute, minutes_per_day }
 import ./motor { Motor }
 import ./stepper
+import ./tape { Burst }
 
 // A wall as it stands on the minute.
 pub data Setup { grid: Grid, circle: Circle, tick_rate: Count, minute: Minute, motors: List<Motor> }
   where motors.size == grid.motors()
-
-// What the motors are sent over some ticks. `rows` has a row of pulses for each tick, and
-// `directions` is one row, with a bit set for each motor that turns clockwise.
-pub type Burst = rest(ticks: Size) | pulses(ticks: Size, directions: [u8], rows: [u8])
-
-pub fn Burst.ticks(self) -> Size {
-  match self {
-    :rest(ticks) | :pulses(ticks, _, _) => ticks
-  }
-}
 
 pub type Wall { pub readonly start: Setup, pub readonly ticks: Int = 0, gears: List<Gear> }
 

@@ -1,6 +1,10 @@
 // What the controller remembers of each motor between moves, and how it allows for slack.
+part proofs/motor
+
 import ./dial { Circle, Position, Travel }
 import ./gear { Direction, Gear, Slack }
+import ./stepper { Ticks }
+import ./track { Track }
 
 pub data Motor {
   position: Position,  // Where its hand is.
@@ -13,15 +17,11 @@ pub fn Motor.gear(self) -> Gear { Gear.engaged(@position, @slack, @direction) }
 
 // Returns how many pulses, in the motor's new direction, move its hand by `travel`.
 pub fn Motor.turn(edit self, travel: Travel, circle: Circle) -> Size {
+  proved require @position < circle
+
   // A flourish is judged by this bound.
   claim result <= travel.abs() + @slack
-  claim if travel == 0 {
-    result == 0 and self == old self
-  } else {
-    @position == dial.ends_at(old @position, travel, circle)
-  }
-
-  claim @slack == old @slack
+  claim is_turn(old self, self, travel, result, circle)
 
   if travel == 0 { return 0 }
 
@@ -30,6 +30,42 @@ pub fn Motor.turn(edit self, travel: Travel, circle: Circle) -> Size {
   @direction = direction
   @position = u16((@position + travel).floor_mod(circle))
   take_up + travel.abs()
+}
+
+// Whether this many pulses, through the gear, take a motor's hand by exactly `travel`, and leave it
+// as `after` says.
+pub spec fn is_turn(before: Motor, after: Motor, travel: Int, pulses: Int, circle: Circle) -> Bool {
+  progress = track.push(before.gear().lead, before.slack, after.direction, pulses)
+  progress.steps == travel
+    and after.results_from(before, progress, circle)
+    and (travel != 0 or pulses == 0)
+}
+
+// Whether the controller's belief matches a mechanism that has made this progress since `start`.
+pub spec fn Motor.results_from(
+  self,
+  start: Motor,
+  progress: track.Progress,
+  circle: Circle,
+) -> Bool {
+  @slack == start.slack
+    and @position == dial.ends_at(start.position, progress.steps, circle)
+    and @gear().lead == progress.lead
+}
+
+// Whether a move's pulses take the hand by exactly `travel`, with its last step on the last tick.
+pub spec fn Motor.arrives_by(self, sent: Track, travel: Int) -> Bool {
+  lead = @gear().lead
+  track.drive(lead, @slack, sent).steps == travel
+    and if travel == 0 { track.is_idle(sent) } else { track.steps_at_the_end(lead, @slack, sent) }
+}
+
+// Whether a motor that began as `start`, and was sent these pulses, is just as the controller
+// believes it to be, and has kept to its top speed.
+pub spec fn Motor.follows(self, start: Motor, sent: Track, circle: Circle, gap: Int) -> Bool {
+  opaque
+  @results_from(start, track.drive(start.gear().lead, start.slack, sent), circle)
+    and track.keeps_gap(sent, gap)
 }
 
 // Drives a gear through any series of moves. Its hand goes exactly as far as it was asked to, and

@@ -8,7 +8,8 @@ import ./minute { Minute }
 import ./motor { Motor }
 import ./rehearsal { Verdict }
 import ./stepper
-import ./tape { Burst, Tape, Track }
+import ./tape { Burst, Tape }
+import ./track { Track }
 import ./wall { Setup }
 
 pub data Rejection { flourish: Text, verdict: Verdict }

@@ -5,7 +5,8 @@
 part proofs/stepper
 
 import ./gear { Direction }
-import ./tape { Burst, Tape, Track }
+import ./tape { Burst, Tape }
+import ./track { Track }
 
 // A move lasts a minute at most, and a second has at most 65,535 ticks.
 pub type Ticks = i32 where 1 <= it <= 60 * 65_535

@@ -1,6 +1,7 @@
 // What the motors are sent, and a record of it that lets claims speak of the real stream.
 import ./gear { Direction }
 import ./stepper { is_set }
+import ./track { Track }
 
 // What the motors are sent over some ticks. `rows` has a row of pulses for each tick, and
 // `directions` is one row, with a bit set for each motor that turns clockwise.
@@ -11,9 +12,6 @@ pub fn Burst.ticks(self) -> Size {
     :rest(ticks) | :pulses(ticks, _, _) => ticks
   }
 }
-
-// What one motor gets on each of a series of ticks: a pulse in some direction, or none.
-pub type Track = List<Direction?>
 
 pub spec fn direction_in(directions: [u8], motor: Int) -> Direction {
   if is_set(directions, directions.size, 0, motor) { :clockwise } else { :counterclockwise }

@@ -45,3 +45,16 @@ proof fn accumulator_keeps_the_remainder(tick: Int, pulses: Int, ticks: Ticks) {
   claim gets_pulse(tick, pulses, ticks) == (sum >= ticks)
   claim error_after(tick + 1, pulses, ticks) == if sum >= ticks { sum - ticks } else { sum }
 }
+
+pub proof fn pulses_are_apart(first: Int, second: Int, pulses: Int, ticks: Ticks, gap: Int) {
+  require 0 <= first < second, gap > 0, 0 <= pulses <= ticks / gap
+  require gets_pulse(first, pulses, ticks), gets_pulse(second, pulses, ticks)
+
+  claim second - first >= gap
+
+  sent = (first + 1) * pulses / ticks
+  prove first * pulses < sent * ticks
+  prove second * pulses / ticks >= sent
+  prove (second + 1) * pulses >= (sent + 1) * ticks
+  prove (second + 1 - first) * pulses > gap * pulses
+}

@@ -1,4 +1,6 @@
 // The controller, which turns a design into pulses, a minute at a time.
+part proofs/show
+
 import ./design { Design }
 import ./dial
 import ./face { Shape }
@@ -7,7 +9,7 @@ import ./hardware { Hardware }
 import ./minute { Minute }
 import ./motor { Motor }
 import ./rehearsal { Verdict }
-import ./stepper
+import ./stepper { Ticks }
 import ./tape { Burst, Tape }
 import ./track { Track }
 import ./wall { Setup }
@@ -20,10 +22,24 @@ pub table Mismatch | message: Str {
 }
 
 // The fields are private, so there's no Show of a design that hasn't passed its rehearsal.
-pub type Show { design: Design, pub readonly minute: Minute, motors: List<Motor> }
+pub type Show {
+  design: Design,
+  pub readonly minute: Minute,
+  motors: List<Motor>,
+  start: ProofOnly<List<Motor>>,
+  sent: Tape,
+}
   claim every flourish in @design.flourishes { rehearsal.always_fits(@design, flourish) }
   // On the minute, every hand is on the exact step that spells the time.
   claim are_posed(@motors, @design.face.spell(@minute), @design.hardware)
+  // All the pulses since the start really have put the hands there, and none came too fast.
+  claim all_follow(@motors, @start, @sent, @design.hardware)
+
+spec fn all_follow(motors: [Motor], start: [Motor], sent: [Track], hardware: Hardware) -> Bool {
+  start.size == motors.size and sent.size == motors.size and every i, motor in motors {
+    motor.follows(start[i], sent[i], hardware.circle, hardware.pulse_gap())
+  }
+}
 
 // Whether these are the hardware's motors, with each dial's hands on its shape.
 spec fn are_posed(motors: [Motor], shapes: [Shape], hardware: Hardware) -> Bool {
@@ -49,19 +65,20 @@ spec fn is_dial_posed(motors: [Motor], index: Int, shape: Shape, hardware: Hardw
 // Starts with the hands spelling this minute, each having last turned clockwise.
 pub fn Show.new(design: Design, minute: Minute) -> Show {
   claim succeeds == every flourish in design.flourishes { rehearsal.always_fits(design, flourish) }
-  claim if succeeds { result.design == design and result.minute == minute }
-
-  for flourish in design.flourishes {
-    verdict = rehearsal.judge(design, flourish)
-    if verdict is not :accepted(_) { fail Rejection { flourish: flourish.name, verdict } }
+  claim if succeeds {
+    result.design == design and result.minute == minute and result.is_at_start()
   }
 
-  Show { design, minute, motors: homed_motors(design, minute) }
+  Show.begin(design, minute, homed_motors(design, minute))
 }
 
 // Starts where an earlier stream left the wall, with any hands that have traded places, and each
 // gear on the side of its slack that it was left on.
 pub fn Show.resume(design: Design, setup: Setup) -> Show {
+  claim if succeeds {
+    result.motors == setup.motors and result.minute == setup.minute and result.is_at_start()
+  }
+
   if setup.grid != design.face.grid
       or setup.circle != design.hardware.circle
       or setup.motors.map(motor => motor.slack) != design.hardware.slack {
@@ -79,7 +96,38 @@ pub fn Show.resume(design: Design, setup: Setup) -> Show {
     if shape != [first, second] and not has_traded { fail Mismatch.face }
   }
 
-  Show { ..Show(design, setup.minute), motors: setup.motors }
+  Show.begin(design, setup.minute, setup.motors)
+}
+
+spec fn Show.is_at_start(self) -> Bool {
+  @start == @motors and every each in @sent { each.size == 0 }
+}
+
+fn Show.begin(design: Design, minute: Minute, take motors: List<Motor>) -> Show {
+  proved require are_posed(motors, design.face.spell(minute), design.hardware)
+
+  claim succeeds == every flourish in design.flourishes { rehearsal.always_fits(design, flourish) }
+  claim if succeeds { result.design == design and result.minute == minute }
+  claim if succeeds { result.motors == motors and result.is_at_start() }
+
+  for flourish in design.flourishes {
+    verdict = rehearsal.judge(design, flourish)
+    if verdict is not :accepted(_) { fail Rejection { flourish: flourish.name, verdict } }
+  }
+
+  prove every each in motors {
+    each.follows(each, [], design.hardware.circle, design.hardware.pulse_gap())
+  } by {
+    posed_on_circle(motors, design.face.spell(minute), design.hardware)
+  }
+
+  Show {
+    design,
+    minute,
+    start: proof_only(motors),
+    sent: proof_only(motors.map(_ => Track())),
+    motors,
+  }
 }
 
 fn homed_motors(design: Design, minute: Minute) -> List<Motor> {
@@ -108,26 +156,42 @@ pub fn Show.run_minute<E>(edit self, emit: fn(Burst) fails E) {
     @minute.since_midnight == (old @minute.since_midnight + 1) % (24 * 60)
   }
 
-  flourish = @design.flourishes[@minute.since_midnight % @design.flourishes.size]
-  rest = 60 * @design.hardware.tick_rate - flourish.ticks()
-  var sent: Tape = proof_only(@motors.map(_ => Track()))
-  if rest > 0 { tape.send(:rest(rest), edit sent, emit) }
+  claim @start == old @start
+  claim if succeeds {
+    tape.has_grown(old @sent, @sent, 60 * @design.hardware.tick_rate)
+  }
 
   // If `emit` fails, the show stays on its minute, since no flourish was judged from anywhere else.
-  var motors = copy @motors
+  var motors = copy @motors, sent = @sent
+  flourish = @design.flourishes[@minute.since_midnight % @design.flourishes.size]
+  rest = 60 * @design.hardware.tick_rate - flourish.ticks()
+  if rest > 0 {
+    tape.send(:rest(rest), edit sent, emit)
+    proof posed_on_circle(motors, @design.face.spell(@minute), @design.hardware)
+    proof all_follow_idle(motors, tape.since(@sent, sent), @design.hardware)
+    proof all_follow_joined(@start, @sent, motors, sent, motors, @design.hardware)
+  }
+
   for done, move in flourish.moves {
-    invariant sent.size == motors.size
     invariant are_posed(
       motors,
       @design.shapes(flourish.pose_after(done), @minute),
       @design.hardware,
     )
+    invariant all_follow(motors, @start, sent, @design.hardware)
+    invariant tape.has_grown(
+      @sent,
+      sent,
+      rest + flourish.moves[..done].sum(each => Int(each.ticks)),
+    )
 
+    spec (motors_before, sent_before) = (motors, sent)
     proof rehearsal_covers(@design, @minute, flourish.pose_after(done), move, motors)
     run_move(@design, @minute, move, edit motors, edit sent, emit)
+    proof all_follow_joined(@start, sent_before, motors_before, sent, motors, @design.hardware)
   }
 
-  (@motors, @minute) = (motors, @minute.next())
+  (@motors, @sent, @minute) = (motors, sent, @minute.next())
 }
 
 // Runs a minute and drops its pulses. Its claim is the one that `run_minute` would have, if that
@@ -159,21 +223,16 @@ spec fn can_run(design: Design, minute: Minute, move: Move, motors: [Motor]) -> 
     and every index in 0..design.face.grid.dials() { has_time(design, minute, move, motors, index) }
 }
 
-// The rehearsal starts each hand on its own angle, but its verdict also holds if they've traded.
-proof fn rehearsal_covers(design: Design, minute: Minute, from: Pose, move: Move, motors: [Motor]) {
-  require from.suits(design.face), move.to.suits(design.face)
-  require rehearsal.is_enough(move.ticks / design.hardware.pulse_gap(), design, from, move)
-  require are_posed(motors, design.shapes(from, minute), design.hardware)
+// How far a motor's hand has to go in the move.
+spec fn travel_of(design: Design, minute: Minute, move: Move, motors: [Motor], i: Int) -> Int {
+  require can_run(design, minute, move, motors), 0 <= i < motors.size
 
-  claim every index in 0..design.face.grid.dials() {
-    has_time(design, minute, move, motors, index)
-  } by {
-    start = design.shapes(from, minute)[index]
-    aims = move.aims(design.shapes(move.to, minute)[index])
-    prove rehearsal.worst_pulses(design, from, move, minute, index)
-      <= move.ticks / design.hardware.pulse_gap()
-    dial.longest_ignores_order(start[0], start[1], aims, design.hardware.circle)
-  }
+  index = i / 2
+  prove has_time(design, minute, move, motors, index)
+  starts = [motors[2 * index].position, motors[2 * index + 1].position]
+  aims = move.aims(design.shapes(move.to, minute)[index])
+  travel = dial.pair(starts, aims, design.hardware.hands, design.hardware.circle)
+  if i % 2 == 0 { travel.first } else { travel.second }
 }
 
 // Sends each hand to its place in the move's pose, and returns the pulses that each motor needs.
@@ -183,6 +242,16 @@ fn turn_motors(design: Design, minute: Minute, move: Move, edit motors: [Motor])
   claim are_posed(motors, design.shapes(move.to, minute), design.hardware)
   claim result.size == motors.size
   claim every count in result { count <= move.ticks / design.hardware.pulse_gap() }
+  claim every i, count in result {
+    motor.is_turn(
+      (old motors)[i],
+      motors[i],
+      travel_of(design, minute, move, old motors, i),
+      count,
+      design.hardware.circle,
+    )
+  }
+
   claim never panics
 
   circle = design.hardware.circle
@@ -192,6 +261,16 @@ fn turn_motors(design: Design, minute: Minute, move: Move, edit motors: [Motor])
     invariant pulses.size == 2 * index and have_slack(motors, design.hardware)
     invariant every count in pulses { count <= move.ticks / design.hardware.pulse_gap() }
     invariant every done in 0..index { is_dial_posed(motors, done, shapes[done], design.hardware) }
+    invariant every i, count in pulses {
+      motor.is_turn(
+        (old motors)[i],
+        motors[i],
+        travel_of(design, minute, move, old motors, i),
+        count,
+        circle,
+      )
+    }
+
     invariant every later in 2 * index..motors.size { motors[later] == (old motors)[later] }
 
     (first, second) = (2 * index, 2 * index + 1)
@@ -216,24 +295,83 @@ fn run_move<E>(
   proved require can_run(design, minute, move, motors), sent.size == motors.size
 
   claim are_posed(motors, design.shapes(move.to, minute), design.hardware)
-  claim sent.size == motors.size
+  claim if succeeds { tape.has_grown(old sent, sent, move.ticks) }
+  claim if succeeds {
+    all_follow(motors, old motors, tape.since(old sent, sent), design.hardware)
+  }
+
+  // Each hand goes exactly as far as its pairing says, and all that move arrive on the last tick.
+  claim if succeeds {
+    every i, before in old motors {
+      before.arrives_by(
+        tape.since(old sent, sent)[i],
+        travel_of(design, minute, move, old motors, i),
+      )
+    }
+  }
 
   pulses = turn_motors(design, minute, move, edit motors)
   if pulses.any(count => count * design.hardware.pulse_gap() > move.ticks) {
     panic("the rehearsal accepted a move that's too fast")
   }
 
-  if pulses.all(count => count == 0) {
-    tape.send(:rest(move.ticks), edit sent, emit)
-    return
+  send_pulses(pulses, motors, move.ticks, edit sent, emit)
+  prove every i, count in pulses {
+    added = tape.since(old sent, sent)[i]
+    (old motors)[i].arrives_by(added, travel_of(design, minute, move, old motors, i))
+      and motors[i].follows(
+        (old motors)[i],
+        added,
+        design.hardware.circle,
+        design.hardware.pulse_gap(),
+      )
+  } by {
+    travel = travel_of(design, minute, move, old motors, i)
+    motor.spread_makes_the_turn(
+      (old motors)[i],
+      motors[i],
+      travel,
+      count,
+      move.ticks,
+      design.hardware.circle,
+      design.hardware.pulse_gap(),
+    )
+  }
+}
+
+fn send_pulses<E>(
+  pulses: [Size],
+  motors: [Motor],
+  ticks: Ticks,
+  edit sent: Tape,
+  emit: fn(Burst) fails E,
+) {
+  proved require pulses.size == motors.size, sent.size == motors.size
+  proved require every count in pulses { count <= ticks }
+
+  claim if succeeds {
+    tape.has_grown(old sent, sent, ticks) and every i, count in pulses {
+      tape.since(old sent, sent)[i] == stepper.spread(count, motors[i].direction, ticks)
+    }
   }
 
-  stepper.interleave(pulses, direction_row(motors), move.ticks, edit sent, emit)
+  if pulses.all(count => count == 0) {
+    tape.send(:rest(ticks), edit sent, emit)
+  } else {
+    stepper.interleave(pulses, direction_row(motors), ticks, edit sent, emit)
+  }
 }
 
 fn direction_row(motors: [Motor]) -> List<u8> {
+  claim result.size == stepper.row_size(motors.size)
+  claim every i, motor in motors { tape.direction_in(result, i) == motor.direction }
+
   var row = List.filled(stepper.row_size(motors.size), u8(0))
   for index, motor in motors {
+    invariant every i in 0..motors.size {
+      stepper.is_set(row, row.size, 0, i) == (i < index and motors[i].direction is :clockwise)
+    }
+
     if motor.direction is :clockwise { stepper.set_bit(edit row, index) }
   }
 

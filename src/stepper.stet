@@ -42,7 +42,13 @@ pub fn row_size(motors: Size) -> Size { motors.ceil_div(lanes) * 4 }
 
 pub fn has_bit(row: [u8], motor: Size) -> Bool { (row[motor / 8] >> (motor % 8)) & 1 == 1 }
 
-pub fn set_bit(edit row: [u8], motor: Size) { row[motor / 8] |= u8(1) << (motor % 8) }
+pub fn set_bit(edit row: [u8], motor: Size) {
+  claim every each in 0..8 * row.size {
+    is_set(row, row.size, 0, each) == (each == motor or is_set(old row, row.size, 0, each))
+  }
+
+  row[motor / 8] |= u8(1) << (motor % 8)
+}
 
 // Whether a motor's bit is set in one of a series of rows.
 pub spec fn is_set(rows: [u8], stride: Int, row: Int, motor: Int) -> Bool {

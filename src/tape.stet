@@ -29,6 +29,24 @@ pub spec fn Burst.track(self, motor: Int) -> Track {
 // All that each motor has been sent. It's never stored, so it costs nothing.
 pub type Tape = ProofOnly<List<Track>>
 
+pub spec fn continues(earlier: [Track], sent: [Track]) -> Bool {
+  sent.size == earlier.size
+    and every motor in 0..sent.size { earlier[motor].is_prefix_of(sent[motor]) }
+}
+
+// Whether every motor has been sent just this many more ticks.
+pub spec fn has_grown(earlier: [Track], sent: [Track], ticks: Int) -> Bool {
+  continues(earlier, sent)
+    and every motor in 0..sent.size { sent[motor].size == earlier[motor].size + ticks }
+}
+
+// What each motor has been sent since an earlier time.
+pub spec fn since(earlier: [Track], sent: [Track]) -> [Track] {
+  require continues(earlier, sent)
+
+  range_list(0, sent.size).map(motor => sent[motor][earlier[motor].size..])
+}
+
 // Every burst has to leave through here, or the claims won't see it.
 pub fn send<E>(burst: Burst, edit sent: Tape, emit: fn(Burst) fails E) {
   claim sent.size == (old sent).size

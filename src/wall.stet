@@ -1,4 +1,6 @@
 // The simulated wall. Its hands move only by the pulses that reach them through their gears.
+part proofs/wall
+
 import ./dial { Circle, Position }
 import ./gear { Direction, Gear }
 import ./hardware { Count, Grid }
@@ -6,6 +8,7 @@ import ./minute { Minute, minutes_per_day }
 import ./motor { Motor }
 import ./stepper
 import ./tape { Burst }
+import ./track { Track }
 
 // A wall as it stands on the minute.
 pub data Setup { grid: Grid, circle: Circle, tick_rate: Count, minute: Minute, motors: List<Motor> }
@@ -26,6 +29,13 @@ pub fn Wall.positions(self) -> List<Position> {
 // Returns where another stream would start, or none unless the wall is on the minute, with every
 // gear in contact.
 pub fn Wall.setup(self) -> Setup? {
+  // The next stream starts from each gear just as it is.
+  claim if result is some(setup) {
+    setup.motors.size == @gears.size and every i, gear in @gears {
+      setup.motors[i].gear() == Gear { ..gear, hand: gear.hand.floor_mod(setup.circle) }
+    }
+  }
+
   ticks_per_minute = 60 * @start.tick_rate
   if @ticks % ticks_per_minute != 0 { return none }
 
@@ -38,15 +48,51 @@ pub fn Wall.setup(self) -> Setup? {
   Setup { ..@start, minute: Minute { since_midnight }, motors }
 }
 
+// Whether the gear is where it would be if it had been driven a pulse at a time.
+spec fn is_driven(before: Gear, sent: Track, after: Gear) -> Bool {
+  progress = track.drive(before.lead, before.slack, sent)
+  after.hand == before.hand + progress.steps
+    and after.lead == progress.lead
+    and after.slack == before.slack
+}
+
 // Runs the burst's ticks `from..to`.
 pub fn Wall.run(edit self, burst: Burst, from: Size, to: Size) {
-  require from <= to <= burst.ticks()
+  require from <= to <= burst.ticks(), to - from <= u32.max_value()
+
+  claim @ticks == old @ticks + to - from and @gears.size == old @gears.size
+  claim every i, gear in @gears { is_driven((old @gears)[i], burst.track(i)[from..to], gear) }
 
   @ticks += to - from
-  :pulses(_, directions, rows) = burst else return
-  for first in 0..@gears.size by 32 {
-    counts = count_pulses(rows[first / 8..], directions.size, from, to)
+  :pulses(_, directions, rows) = burst else {
+    prove every i, gear in @gears { is_driven(gear, burst.track(i)[from..to], gear) } by {
+      track.drive_idle(gear.lead, gear.slack, burst.track(i)[from..to])
+    }
+
+    return
+  }
+
+  for index in 0..@gears.size.ceil_div(32) {
+    invariant every i, gear in @gears {
+      if i < 32 * index {
+        is_driven((old @gears)[i], burst.track(i)[from..to], gear)
+      } else {
+        gear == (old @gears)[i]
+      }
+    }
+
+    first = 32 * index
+    counts = count_pulses(rows, directions.size, index, from, to)
     for motor in first..min(first + 32, @gears.size) {
+      invariant every i, gear in @gears {
+        if i < motor {
+          is_driven((old @gears)[i], burst.track(i)[from..to], gear)
+        } else {
+          gear == (old @gears)[i]
+        }
+      }
+
+      proof drive_burst(@gears[motor], burst, motor, from, to)
       direction: Direction = if stepper.has_bit(directions, motor) {
         :clockwise
       } else {
@@ -58,14 +104,37 @@ pub fn Wall.run(edit self, burst: Burst, from: Size, to: Size) {
   }
 }
 
-// Counts the pulses of the 32 motors in the first word of each of the rows `from..to`.
-simd fn count_pulses(rows: [u8], stride: Size, from: Size, to: Size) -> [u32; 32] {
+spec fn pulses_in(rows: [u8], stride: Int, motor: Int, from: Int, to: Int) -> Int {
+  range_list(from, to).count(row => stepper.is_set(rows, stride, row, motor))
+}
+
+// Counts the pulses of the 32 motors in word `index` of each of the rows `from..to`.
+simd fn count_pulses(rows: [u8], stride: Size, index: Size, from: Size, to: Size) -> [u32; 32] {
+  proved require 0 <= to - from <= u32.max_value()
+
+  claim every k in 0..32 {
+    result[k] == pulses_in(rows, stride, 32 * index + k, from, to)
+  }
+
   var counts = [u32(0); 32]
   for row in from..to {
-    word = rows.load_le32(row * stride)
+    invariant every k in 0..32 {
+      counts[k] == pulses_in(rows, stride, 32 * index + k, from, row)
+    }
 
-    // A burst has too few rows for a count to wrap.
-    for k in 0..32 { counts[k] = counts[k] +% ((word >> k) & 1) }
+    word = rows.load_le32(row * stride + 4 * index)
+    proof stepper.loaded_bits(rows, stride, row, index)
+
+    // The operator spares the vector loop an overflow test, and the claim shows that it never
+    // wraps.
+    for k in 0..32 {
+      invariant every j in 0..32 {
+        counts[j]
+          == pulses_in(rows, stride, 32 * index + j, from, if j < k { row + 1 } else { row })
+      }
+
+      counts[k] = counts[k] +% ((word >> k) & 1)
+    }
   }
 
   counts

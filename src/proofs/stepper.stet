@@ -1,5 +1,23 @@
 part of stepper
 
+// A row's word holds the bits of 32 motors, lowest first.
+pub proof fn loaded_bits(rows: [u8], stride: Int, row: Int, index: Int) {
+  spec at = row * stride + 4 * index
+
+  require 0 <= index, 0 <= at, at + 4 <= rows.size
+
+  spec word = rows.load_le32(at)
+  claim every k in 0..32 {
+    has_bit32(word, k) == is_set(rows, stride, row, 32 * index + k)
+  }
+
+  prove every k in 0..32 {
+    has_bit32(word, k) == ((u8.wrap(word >> (8 * (k / 8))) >> (k % 8)) & 1 == 1)
+  } by bits
+
+  prove every i in 0..4 { rows[at + i] == u8.wrap(word >> (8 * i)) }
+}
+
 // Storing a word sets the bits of its 32 motors in one row, and no others.
 proof fn stored_bit(
   before: [u8],
@@ -26,12 +44,7 @@ proof fn stored_bit(
     }
 
   if each == row and motor / lanes == index {
-    prove every k in 0..32 {
-      has_bit32(word, k) == ((u8.wrap(word >> (8 * (k / 8))) >> (k % 8)) & 1 == 1)
-    } by bits
-
-    prove every i in 0..4 { after[at + i] == u8.wrap(word >> (8 * i)) }
-    prove each * stride + motor / 8 == at + motor % 32 / 8 and motor % 32 % 8 == motor % 8
+    loaded_bits(after, stride, row, index)
   } else {
     prove not (at <= each * stride + motor / 8 < at + 4)
   }

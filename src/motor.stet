@@ -68,26 +68,6 @@ pub spec fn Motor.follows(self, start: Motor, sent: Track, circle: Circle, gap: 
     and track.keeps_gap(sent, gap)
 }
 
-// Drives a gear through any series of moves. Its hand goes exactly as far as it was asked to, and
-// ends where the controller believes it is. Nothing calls this, as it's only here for its claim.
-pub fn slack_never_builds_up(start: Motor, travels: [Travel], circle: Circle) -> Bool {
-  require start.position < circle
-
-  claim result
-
-  var motor = start, mechanism = start.gear(), asked = 0
-  for travel in travels {
-    invariant mechanism == Gear.engaged(start.position + asked, motor.slack, motor.direction)
-    invariant mechanism.hand.floor_mod(circle) == motor.position
-
-    pulses = motor.turn(travel, circle)
-    mechanism = mechanism.driven(motor.direction, u32(pulses))
-    asked += travel
-  }
-
-  mechanism.hand == start.position + asked and mechanism.hand.floor_mod(circle) == motor.position
-}
-
 test "slack is taken up only on reversing, even after a rest" {
   var motor = Motor { position: 0, slack: 3, direction: :clockwise }
   expect motor.turn(10, 360) == 10

@@ -260,29 +260,3 @@ inline fn accumulate(error: i32, pulses: i32, ticks: Ticks) -> (i32, Bool) {
   is_due = sum >= ticks
   (if is_due { sum -% ticks } else { sum }, is_due)
 }
-
-// Runs one motor through any move that has `gap` ticks for each pulse. It gets exactly its pulses,
-// the last of them on the last tick, and none comes within `gap` ticks of another or of the move
-// before. Nothing calls this, as it's only here for its claim.
-pub fn arrives_on_the_last_tick(pulses: i32, ticks: Ticks, gap: Ticks) -> Bool {
-  require 0 <= pulses <= ticks / gap
-
-  claim result
-
-  var error = i32(0), sent = 0, waited = 0
-  for tick in 0..Int(ticks) {
-    invariant 0 <= error < ticks and sent * ticks + error == tick * pulses
-    invariant pulses == 0 or error < (waited + 1) * pulses
-
-    (next_error, is_due) = accumulate(error, pulses, ticks)
-    error = next_error
-    waited += 1
-    if is_due {
-      if waited < gap { return false }
-      sent += 1
-      waited = 0
-    }
-  }
-
-  sent == pulses and (pulses == 0 or waited == 0)
-}

@@ -18,6 +18,10 @@ test "each kind of move" {
   ]
 }
 
+test "a spin may leave one hand still" {
+  expect moves_of(["spin 9s cw 1,", "land 4s"])[0].ways == [:clockwise(1), :nearest]
+}
+
 test "a flourish that doesn't end on the time is a mistake" {
   expect mistake_in(each("", "hold 1s", "land 5s\n  move 5s 0"))
     == "'f' has to end on the time, so it needs a 'land'"

@@ -12,3 +12,9 @@ test "each variable is measured from the middle of the wall" {
 test "other text isn't a formula" {
   expect on_nine_dials(each("", "1 +", "+ 1", "1 z", "x y", "2 * x", "2x", "nan")) fails _
 }
+
+test "on a wall that's wider than it's tall, the middle can fall between dials" {
+  formula = Formula.read(Line { number: 1, words: [] }, ["2", "x", "+", "200", "y"])
+  expect List.filled_by(8, dial => formula.degrees(Grid { columns: 4, rows: 2 }, dial))
+    == [97.0, 99.0, 101.0, 103.0, -103.0, -101.0, -99.0, -97.0]
+}

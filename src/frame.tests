@@ -37,3 +37,13 @@ test "a picture has hands where they point, and nowhere else" {
   expect spots.map(spot => pixels[spot]) == [20, 20, 245, 245]
   expect spots.map(spot => pixels[spot + 64]) == [245, 245, 20, 20]
 }
+
+test "a second row of dials is drawn below the first" {
+  tall = Wall(Setup { ..corners().start, grid: Grid { columns: 1, rows: 2 } })
+  expect braille(tall).lines()
+    == ["  ⢸   ", "  ⠘⠒⠒⠂", "      ", "      ", "⠒⠒⢲   ", "  ⠸   ", "07:05:00.000"]
+
+  wide = render(corners(), :pgm).last_items(128 * 64).chunks(64).map(line => copy line)
+  stacked = List.filled_by(128, y => copy wide[2 * (y % 64) + y / 64])
+  expect render(tall, :pgm) == concat(["P5\n64 128\n255\n", stacked.flat_map(line => copy line)])
+}

@@ -51,3 +51,12 @@ test "a flourish may fill the minute, and no more" {
   expect verdict_on(wall_with(["hold 10ms", "land 59.99s"])) == :accepted(4)
   expect verdict_on(wall_with(["hold 20ms", "land 59.99s"])) == :too_long
 }
+
+test "a rejection names the worn motor's own column and row" {
+  two_rows = wall_with(["move 9s 0", "spin 8s cw 1", "land 9s"])
+    .replace("i j\n", "i j\n  a b c d e f g h i j\n")
+    .replace("  ·", "  ·\n  ·")
+  verdict = verdict_on(two_rows + "motor 4 2 2 slack 41")
+  expect "{verdict}"
+    == "rejected: line 29 has time for 400 steps, but the dial in column 4, row 2 may need 401"
+}

@@ -28,6 +28,25 @@ test "check gives a verdict on each flourish" with scenarios {
   })
 }
 
+test "check fails even if only an earlier flourish is rejected" with scenarios {
+  with_designs(() => {
+    write_file("slow", wall_with(["hold 31s", "land 30s"]) + "flourish g\n  land 2s\n")
+    expect run_command("check slow") == CommandResult {
+      exit_code: 1,
+      stdout: "f: rejected: its moves add up to more than a minute\n"
+        + "g: accepted, and uses up to 95% of a motor's steps\n",
+    }
+  })
+}
+
+test "a design needs a flourish" with scenarios {
+  with_designs(() => {
+    write_file("bare", samples.small_wall)
+    expect run_command("check bare")
+      == CommandResult { exit_code: 1, stderr: "clocks: there's no flourish\n" }
+  })
+}
+
 test "a design that's wrong or missing is reported" with scenarios {
   with_designs(() => {
     expect run_command("check typo")
@@ -110,6 +129,34 @@ test "a stream that follows another moves just as one long stream would" with sc
   })
 }
 
+test "a stream follows another only with the same gears, and flourishes that are accepted"
+    with scenarios {
+  with_designs(() => {
+    write_file("worn", wall_with(["land 3s"]) + "motor 1 1 1 slack 6")
+    expect run_command("steps small --from 12:00 -o first") == CommandResult {}
+
+    (name, reason) = each(("worn", "the earlier stream is for"), ("hasty", "dash: rejected"))
+    outcome = run_command("steps {name} --after first -o next")
+    expect outcome.exit_code == 1 and outcome.stderr.starts_with("clocks: {reason}")
+    expect read_file_bytes("next") is none
+  })
+}
+
+test "no stream follows one that ends between minutes" with scenarios {
+  with_designs(() => {
+    setup = Show(Design.read(wall_with(["land 2s"])), samples.at("12:00")).setup()
+    var bytes = List<u8>()
+    var writer = stream.Writer.start(setup, more => bytes.extend(more))
+    writer.write(:rest(5999), more => bytes.extend(more))
+    writer.finish(more => bytes.extend(more))
+    write_file("short", bytes)
+    expect run_command("steps small --after short -o next") == CommandResult {
+      exit_code: 1,
+      stderr: "clocks: the earlier stream ends partway through a minute or a move\n",
+    }
+  })
+}
+
 test "a stream needs exactly one start" with scenarios {
   with_designs(() => {
     outcome = run_command(each("steps small", "steps small --from 12:00 --after x"))
@@ -187,5 +234,16 @@ test "play needs a terminal, and a design that's accepted" with scenarios {
     }
 
     expect run_command("play hasty", has_terminal: true).exit_code == 1
+  })
+}
+
+test "play needs room for the wall and the cursor, and no more" with scenarios {
+  with_designs(() => {
+    (columns, lines, fits) = each((30, 5, true), (29, 5, false), (30, 4, false))
+    process = start_command("play small --from 12:00", has_terminal: true)
+    process.resize(columns, lines)
+    _ = tasks.sleep(1s)
+    if fits { process.signal(:term) }
+    expect process.wait_for_exit(1s) == if fits { 143 } else { 1 }
   })
 }

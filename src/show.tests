@@ -246,3 +246,13 @@ test "a show resumes only on its own hardware and digits" {
 
   panic("the show resumed")
 }
+
+test "a show doesn't resume on as many dials in another layout" {
+  design = Design.read(wall_with(["land 2s"]))
+  upright = Setup {
+    ..Show(design, at("12:00")).setup(),
+    grid: hardware.Grid { columns: 1, rows: 5 },
+  }
+
+  expect Show.resume(design, upright) fails Mismatch.hardware
+}

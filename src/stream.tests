@@ -67,3 +67,34 @@ test "a lost record is noticed" {
   bytes.remove_range(28, 37)
   expect decode(bytes) fails Damage.corrupt
 }
+
+// Returns a stream of these records, with the right checksums.
+fn sealed(records: [[u8]]) -> List<u8> {
+  var bytes = List<u8>(), writer = Writer { checksum: 0 }
+  for record in records { writer.record([record], more => bytes.extend(more)) }
+  writer.finish(more => bytes.extend(more))
+  bytes
+}
+
+test "a header with a number out of range is refused, even if its checksum is right" {
+  var header = copy sample()[..24]
+  expect decode(sealed([header])).0 == one_dial()
+
+  // No columns, no ticks, 24:00, a hand on step 720 of 720, and a third direction.
+  (offset, number) = each((4, 0), (10, 0), (12, 1440), (14, 720), (17, 0x0200))
+  header.store_le16(offset, u16(number))
+  expect decode(sealed([header])) fails Damage.corrupt
+}
+
+test "a burst may be as long as the format allows, and no longer" {
+  (kind, limit) = each(("R", 6000), ("P", 1024))
+  for ticks in [limit, limit + 1] {
+    rows = List.filled(if kind == "P" { 4 * (1 + ticks) } else { 0 }, u8(0))
+    bytes = sealed([sample()[..24], concat([kind, u32(ticks).le_bytes(), rows])])
+    if ticks == limit {
+      expect decode(bytes).1.size == 1
+    } else {
+      expect decode(bytes) fails Damage.corrupt
+    }
+  }
+}

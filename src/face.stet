@@ -58,11 +58,9 @@ pub fn Face.spell(self, minute: Minute) -> List<Shape> {
     invariant shapes.size == row * @grid.columns and are_on_circle(shapes, @circle)
 
     for done, panel in @panels {
-      invariant shapes.size <= @grid.dials() and are_on_circle(shapes, @circle)
       invariant shapes.size
         == row * @grid.columns + @panels[..done].sum(each => each.width(@digits[0].width()))
 
-      prove @panels[..done + 1].sum(each => each.width(@digits[0].width())) <= @grid.columns
       match panel {
         :digit(place) => shapes.extend(@digits[digits[place]].rows[row])
         :fixed(glyph) => shapes.extend(glyph.rows[row])

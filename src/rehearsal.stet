@@ -147,7 +147,6 @@ fn find_peak(design: Design, from: Pose, move: Move) -> Peak {
 
       travel = dial.pair(starts, move.aims(ends[index]), hardware.hands, hardware.circle).longest()
       pulses = travel + max(hardware.slack[2 * index], hardware.slack[2 * index + 1])
-      prove worst_pulses(design, from, move, now, index) == if travel == 0 { 0 } else { pulses }
       if travel > 0 and pulses > peak.pulses {
         peak = Peak { pulses, dial: index, minute: if varies { now } else { none } }
       }

@@ -87,10 +87,6 @@ pub fn Show.resume(design: Design, setup: Setup) -> Show {
 
   // The rehearsal only covers flourishes that start from the digits.
   for index, shape in design.face.spell(setup.minute) {
-    invariant every done in 0..index {
-      is_dial_posed(setup.motors, done, design.face.spell(setup.minute)[done], design.hardware)
-    }
-
     (first, second) = (setup.motors[2 * index].position, setup.motors[2 * index + 1].position)
     has_traded = design.hardware.hands is :interchangeable and shape == [second, first]
     if shape != [first, second] and not has_traded { fail Mismatch.face }
@@ -113,12 +109,6 @@ fn Show.begin(design: Design, minute: Minute, take motors: List<Motor>) -> Show 
   for flourish in design.flourishes {
     verdict = rehearsal.judge(design, flourish)
     if verdict is not :accepted(_) { fail Rejection { flourish: flourish.name, verdict } }
-  }
-
-  prove every each in motors {
-    each.follows(each, [], design.hardware.circle, design.hardware.pulse_gap())
-  } by {
-    posed_on_circle(motors, design.face.spell(minute), design.hardware)
   }
 
   Show {
@@ -259,18 +249,7 @@ fn turn_motors(design: Design, minute: Minute, move: Move, edit motors: [Motor])
   var pulses = List<Size>()
   for index, shape in shapes {
     invariant pulses.size == 2 * index and have_slack(motors, design.hardware)
-    invariant every count in pulses { count <= move.ticks / design.hardware.pulse_gap() }
     invariant every done in 0..index { is_dial_posed(motors, done, shapes[done], design.hardware) }
-    invariant every i, count in pulses {
-      motor.is_turn(
-        (old motors)[i],
-        motors[i],
-        travel_of(design, minute, move, old motors, i),
-        count,
-        circle,
-      )
-    }
-
     invariant every later in 2 * index..motors.size { motors[later] == (old motors)[later] }
 
     (first, second) = (2 * index, 2 * index + 1)
@@ -368,10 +347,6 @@ fn direction_row(motors: [Motor]) -> List<u8> {
 
   var row = List.filled(stepper.row_size(motors.size), u8(0))
   for index, motor in motors {
-    invariant every i in 0..motors.size {
-      stepper.is_set(row, row.size, 0, i) == (i < index and motors[i].direction is :clockwise)
-    }
-
     if motor.direction is :clockwise { stepper.set_bit(edit row, index) }
   }
 

@@ -123,10 +123,6 @@ fn load_banks(pulses: [Size], ticks: Ticks) -> List<Bank> {
       every k in 0..lanes { 0 <= bank.pulses[k] <= ticks and bank.errors[k] == 0 }
     }
 
-    invariant every loaded in 0..motor {
-      banks[loaded / lanes].pulses[loaded % lanes] == pulses[loaded]
-    }
-
     banks[motor / lanes].pulses[motor % lanes] = i32(count)
   }
 
@@ -154,9 +150,9 @@ fn run_banks(
 
   stride = row_size(pulses.size)
   for i in 0..banks.size {
-    invariant every j in 0..banks.size { banks[j].pulses == (old banks)[j].pulses }
     invariant every j in 0..i { banks[j].is_at(done + count, ticks) }
-    invariant every j in i..banks.size { banks[j].is_at(done, ticks) }
+
+    // A bank leaves the words of the banks before it alone.
     invariant every row in 0..count {
       every motor in 0..min(lanes * i, pulses.size) {
         is_set(rows, stride, row, motor) == gets_pulse(done + row, pulses[motor], ticks)
@@ -209,17 +205,14 @@ simd fn Bank.run(
     }
 
     var word = u32(0)
-    proof zero_has_no_bits()
     for k in 0..lanes {
       invariant every j in 0..k { errors[j] == error_after(done + row + 1, pulses[j], ticks) }
-      invariant every j in k..lanes { errors[j] == error_after(done + row, pulses[j], ticks) }
       invariant every j in 0..lanes {
         has_bit32(word, j) == (j < k and gets_pulse(done + row, pulses[j], ticks))
       }
 
       (error, is_due) = accumulate(errors[k], pulses[k], ticks)
       proof accumulator_keeps_the_remainder(done + row, pulses[k], ticks)
-      proof set_bit_if32(word, k, is_due)
       errors[k] = error
       word |= if is_due { u32(1) << k } else { 0 }
     }

@@ -73,14 +73,6 @@ pub fn Wall.run(edit self, burst: Burst, from: Size, to: Size) {
   }
 
   for index in 0..@gears.size.ceil_div(32) {
-    invariant every i, gear in @gears {
-      if i < 32 * index {
-        is_driven((old @gears)[i], burst.track(i)[from..to], gear)
-      } else {
-        gear == (old @gears)[i]
-      }
-    }
-
     first = 32 * index
     counts = count_pulses(rows, directions.size, index, from, to)
     for motor in first..min(first + 32, @gears.size) {

@@ -23,8 +23,6 @@ pub proof fn follows_idle(motor: Motor, sent: Track, circle: Circle, gap: Int) {
   require motor.position < circle, track.is_idle(sent)
 
   claim motor.follows(motor, sent, circle, gap)
-
-  track.drive_idle(motor.gear().lead, motor.slack, sent)
 }
 
 // This is why no error builds up from one move to the next.

@@ -53,7 +53,6 @@ proof fn all_follow_joined(
   (circle, gap) = (hardware.circle, hardware.pulse_gap())
   prove every i, each in end { each.follows(start[i], sent[i], circle, gap) } by {
     added = tape.since(earlier, sent)[i]
-    prove sent[i] == earlier[i] + added
     motor.follows_joined(start[i], earlier[i], middle[i], added, each, circle, gap)
   }
 }

@@ -10,12 +10,6 @@ pub proof fn loaded_bits(rows: [u8], stride: Int, row: Int, index: Int) {
   claim every k in 0..32 {
     has_bit32(word, k) == is_set(rows, stride, row, 32 * index + k)
   }
-
-  prove every k in 0..32 {
-    has_bit32(word, k) == ((u8.wrap(word >> (8 * (k / 8))) >> (k % 8)) & 1 == 1)
-  } by bits
-
-  prove every i in 0..4 { rows[at + i] == u8.wrap(word >> (8 * i)) }
 }
 
 // Storing a word sets the bits of its 32 motors in one row, and no others.
@@ -43,11 +37,7 @@ proof fn stored_bit(
       is_set(before, stride, each, motor)
     }
 
-  if each == row and motor / lanes == index {
-    loaded_bits(after, stride, row, index)
-  } else {
-    prove not (at <= each * stride + motor / 8 < at + 4)
-  }
+  if each == row and motor / lanes == index { loaded_bits(after, stride, row, index) }
 }
 
 proof fn accumulator_keeps_the_remainder(tick: Int, pulses: Int, ticks: Ticks) {
@@ -65,9 +55,6 @@ pub proof fn pulses_are_apart(first: Int, second: Int, pulses: Int, ticks: Ticks
 
   claim second - first >= gap
 
-  sent = (first + 1) * pulses / ticks
-  prove first * pulses < sent * ticks
-  prove second * pulses / ticks >= sent
-  prove (second + 1) * pulses >= (sent + 1) * ticks
-  prove (second + 1 - first) * pulses > gap * pulses
+  // From just before one pulse until the next, the accumulator gains more than `ticks`.
+  prove (second + 1 - first) * pulses > ticks
 }

@@ -59,18 +59,12 @@ pub proof fn drive_spread(lead: Int, slack: Int, pulses: Int, direction: Directi
 
   drive_partway(lead, slack, pulses, direction, ticks, ticks)
   drive_partway(lead, slack, pulses, direction, ticks, ticks - 1)
-  prove ticks * pulses / ticks == pulses
-  prove (ticks - 1) * pulses / ticks == max(pulses - 1, 0)
 }
 
 pub proof fn spread_keeps_gap(pulses: Int, direction: Direction, ticks: Ticks, gap: Int) {
   require gap > 0, 0 <= pulses <= ticks / gap
 
   claim keeps_gap(spread(pulses, direction, ticks), gap)
-
-  prove every tick in 0..Int(ticks) {
-    if stepper.gets_pulse(tick, pulses, ticks) { tick + 1 >= gap }
-  }
 
   prove every tick in 0..Int(ticks) {
     every earlier in 0..tick {

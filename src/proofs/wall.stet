@@ -15,8 +15,5 @@ proof fn drive_burst(gear: Gear, burst: Burst, motor: Int, from: Int, to: Int) {
     )
   }
 
-  if from < to {
-    drive_burst(gear, burst, motor, from, to - 1)
-    prove burst.track(motor)[from..to][..to - from - 1] == burst.track(motor)[from..to - 1]
-  }
+  if from < to { drive_burst(gear, burst, motor, from, to - 1) }
 }

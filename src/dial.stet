@@ -47,7 +47,12 @@ pub data Pairing { first: Travel, second: Travel }
 
 pub fn Pairing.total(self) -> Int { @first.abs() + @second.abs() }
 
-pub fn Pairing.longest(self) -> Int { max(@first.abs(), @second.abs()) }
+pub fn Pairing.longest(self) -> Int {
+  claim result >= @first.abs() and result >= @second.abs()
+  claim result == @first.abs() or result == @second.abs()
+
+  max(@first.abs(), @second.abs())
+}
 
 // Sends one hand to each aim.
 pub fn pair(starts: [Position; 2], aims: [Aim; 2], hands: Hands, circle: Circle) -> Pairing {

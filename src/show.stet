@@ -130,6 +130,8 @@ fn homed_motors(design: Design, minute: Minute) -> List<Motor> {
 }
 
 pub fn Show.setup(self) -> Setup {
+  claim result.motors == @motors and result.minute == @minute
+
   Setup {
     grid: @design.face.grid,
     circle: @design.hardware.circle,
@@ -184,8 +186,8 @@ pub fn Show.run_minute<E>(edit self, emit: fn(Burst) fails E) {
   (@motors, @sent, @minute) = (motors, sent, @minute.next())
 }
 
-// Runs a minute and drops its pulses. Its claim is the one that `run_minute` would have, if that
-// didn't also cover each caller's `emit`.
+// Runs a minute and drops its pulses. Nothing calls this. It's here to claim that `run_minute`
+// never panics, since a claim on that would also cover whatever each caller does in `emit`.
 pub fn Show.skip_minute(edit self) {
   claim never panics
   claim terminates

@@ -43,13 +43,27 @@ Start from [designs/lobby.clocks](designs/lobby.clocks). Angles are degrees cloc
 A comma separates the two hands, and without one they both do the same. In a `move` or a `land`, a hand goes the nearest way unless it's given `cw` or `ccw`, which may be followed by a number of extra turns. A move's angle is a sum of numbers and of multiples of `x`, `y` (upward), `radius` and `bearing`, with spaces between the words. Those say where a dial is from the middle of the wall, in dials or, for `bearing`, in degrees.
 
 ## What's proved
-- A hand's travel ends on exactly its destination, in the direction and with the turns that were asked for.
-- Both of a dial's destinations get a hand. Interchangeable hands take the pairing that needs less travel, and distinct ones never trade places.
-- After any series of moves, a hand that's driven through the simulated gear has gone exactly as far as it was asked to, whatever the slack.
-- In a move with time enough for its pulses, one motor's accumulator sends exactly those pulses, the last of them on the last tick, and never two closer than the top speed allows.
+These hold for every design and however long the wall runs. They're claims on the code that makes the real stream.
+
+| Rule | Claims on |
+|-|-|
+| A flourish is accepted exactly when it lasts a minute at most, and in all 1,440 minutes each move has time for every moving dial's longer travel plus its larger slack. No show starts unless all its flourishes are accepted. | `judge`, `Show` |
+| An accepted flourish always has time for its pulses, however the hands have traded places or last turned. Working out a minute's pulses never panics. | `turn_motors`, `Show.skip_minute` |
+| A minute has exactly a minute's ticks, and ends with every hand on its exact step in the next minute's digits. Each move ends on its own pattern or digits. | `Show`, `Show.run_minute`, `run_move`, `Design.shapes` |
+| In a move, each hand goes in the direction and with the turns that go with its angle. Interchangeable hands take the pairing that needs less travel, and distinct ones never trade places. | `run_move`, `Move.aims`, `pair`, `travel` |
+| Every hand that moves takes its last step on the move's last tick, and the others get no pulse. The vector loop spreads each motor's pulses evenly. | `run_move`, `interleave` |
+| Slack never builds up. All the pulses since the start, driven one at a time through the gears, leave each hand and gear just where the controller believes it is. | `Show` |
+| No two pulses of a motor are closer than its top speed allows, even across moves and minutes. | `Show`, `Hardware.pulse_gap` |
+| The simulated wall follows each burst of pulses just as if it took them one at a time. If a show resumes from such a wall, it starts with each hand and gear as it was left. | `Wall.run`, `Wall.setup`, `Show.resume` |
+
+## Where the proofs stop
+- **They begin with the design as it was read.** Reading it, working out a pattern's angles and rounding them to steps are only tested. So is putting the right glyph in each place of the face, though the glyphs are proved to fill the wall.
+- **They end at `send`,** in [src/tape.stet](src/tape.stet), which notes each burst for the claims. That it passes each one on, and that none goes around it, are only tested. So are the stream's bytes and checksums, reading them back for `frames` and `--after`, and that `--after` accepts a stream that matches.
+- **They suppose the gear in [src/track.stet](src/track.stet),** which has just the slack that the design gives it and never misses a pulse. A real wall also has to start as the stream's header says.
 
 ## What's only tested, or checked as it runs
-- That the vector loop runs those accumulators correctly side by side is tested against a plain version.
-- That an accepted flourish always has time for its pulses is tested on generated flourishes with no tick to spare, and is checked again before every move.
-- That the whole program spells the time on each minute is tested. test/controller.py drives its own gears from a real stream, and then checks the frames of a whole day.
-- Reading designs, the stream's format and checksums, `--after`, the pictures and `play` are tested.
+- The whole program is tested by test/controller.py, which drives its own gears from a real stream, and then checks the frames of a whole day against the drawn digits.
+- On generated flourishes, the number and direction of each motor's pulses in each move are compared with a model that works from the designer's numbers.
+- Whose turn it is among the flourishes, the rest before each, ties between pairings, and the numbers in a verdict are tested.
+- The commands, the timing of frames, the pictures and `play`, including jumps of the clock, are tested.
+- That each pattern has a shape for every dial, and each motor has a slack, is checked whenever a design is read.

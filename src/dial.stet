@@ -74,6 +74,12 @@ pub fn pair(starts: [Position; 2], aims: [Aim; 2], hands: Hands, circle: Circle)
       and result.second == travel(starts[1], aims[1 - k], circle)
   }
 
+  // Distinct hands keep their own ways, even if both aims are at one position.
+  claim if hands is :distinct {
+    result.first == travel(starts[0], aims[0], circle)
+      and result.second == travel(starts[1], aims[1], circle)
+  }
+
   // Neither pairing would have needed less travel.
   claim if hands is :interchangeable {
     every k in 0..2 {

@@ -115,6 +115,15 @@ test "frames reports a stream that ends too soon" with scenarios {
   })
 }
 
+test "there's no frame after a stream's end, even within a tick of it" with scenarios {
+  with_designs(() => {
+    expect run_command("steps small --from 12:00 -o stream") == CommandResult {}
+    expect run_command("frames stream --fps 250").stdout.lines().size == 60 * 250 + 1
+    expect run_command("frames stream --at 60.005s")
+      == CommandResult { exit_code: 1, stderr: "clocks: the stream ends before 60.005s\n" }
+  })
+}
+
 test "a stream that follows another moves just as one long stream would" with scenarios {
   with_designs(() => {
     write_file("swirl", wall_with(["move 9s 100 + 20 x cw", "land 9s ccw, cw"]))

@@ -20,7 +20,16 @@ pub fn Camera.still(time: Duration) -> Camera {
 
 pub fn Camera.is_finished(self) -> Bool { @last_frame is some(last) and @next_frame > last }
 
+// Whether the wall has run until this frame's time.
+spec fn Camera.is_due(self, frame: Int, wall: Wall) -> Bool {
+  frame * wall.start.tick_rate <= wall.ticks * @rate
+}
+
 pub fn Camera.watch<E>(edit self, edit wall: Wall, burst: Burst, on_frame: fn(Wall) fails E) {
+  // No frame is taken from a time that the bursts haven't reached, and none that they have is left.
+  claim if succeeds and @next_frame > old @next_frame { @is_due(@next_frame - 1, wall) }
+  claim if succeeds { @is_finished() or not @is_due(@next_frame, wall) }
+
   start = wall.ticks
   while not @is_finished() {
     due = i128(@next_frame) * wall.start.tick_rate / @rate

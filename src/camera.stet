@@ -32,9 +32,10 @@ pub fn Camera.watch<E>(edit self, edit wall: Wall, burst: Burst, on_frame: fn(Wa
 
   start = wall.ticks
   while not @is_finished() {
-    due = i128(@next_frame) * wall.start.tick_rate / @rate
-    if due > start + burst.ticks() { break }
-    wall.run(burst, wall.ticks - start, Int(due) - start)
+    // A frame can fall between two ticks, so its time is only rounded once it's known to have come.
+    due = i128(@next_frame) * wall.start.tick_rate
+    if due > i128(start + burst.ticks()) * @rate { break }
+    wall.run(burst, wall.ticks - start, Int(due / @rate) - start)
     on_frame(wall)
     @next_frame += 1
   }

@@ -40,7 +40,11 @@ pub spec fn gets_pulse(tick: Int, pulses: Int, ticks: Ticks) -> Bool {
 // A row has a bit for each motor, lowest first, and is padded to whole 32-bit words.
 pub fn row_size(motors: Size) -> Size { motors.ceil_div(lanes) * 4 }
 
-pub fn has_bit(row: [u8], motor: Size) -> Bool { (row[motor / 8] >> (motor % 8)) & 1 == 1 }
+pub fn has_bit(row: [u8], motor: Size) -> Bool {
+  require motor < 8 * row.size
+
+  (row[motor / 8] >> (motor % 8)) & 1 == 1
+}
 
 pub fn set_bit(edit row: [u8], motor: Size) {
   claim every each in 0..8 * row.size {

@@ -115,6 +115,15 @@ test "frames reports a stream that ends too soon" with scenarios {
   })
 }
 
+test "a frame between two ticks has its own time" with scenarios {
+  with_designs(() => {
+    write_file("crystal", wall_with(["land 2s"]).replace("ticks 100", "ticks 1024"))
+    expect run_command("steps crystal --from 12:00 -o stream") == CommandResult {}
+    expect run_command("frames stream").stdout.lines()[1].starts_with("12:00:00.100 ")
+    expect run_command("frames stream --at 42.1s").stdout.starts_with("12:00:42.100 ")
+  })
+}
+
 test "there's no frame after a stream's end, even within a tick of it" with scenarios {
   with_designs(() => {
     expect run_command("steps small --from 12:00 -o stream") == CommandResult {}

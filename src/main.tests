@@ -3,6 +3,7 @@ import tasks
 import server/scenarios {
   CommandResult, move_clock, read_file, read_file_bytes, run_command, start_command, write_file,
 }
+import ./hardware { Count }
 import ./samples { lobby, wall_with }
 
 fn with_designs(scene: fn()) {
@@ -115,6 +116,37 @@ test "frames reports a stream that ends too soon" with scenarios {
   })
 }
 
+// Returns a stream in which the small wall only rests, for each of these numbers of ticks.
+fn resting_stream(start: Minute, tick_rate: Count, rests: [Size]) -> List<u8> {
+  setup = Setup { ..Show(Design.read(wall_with(["land 2s"])), start).setup(), tick_rate }
+  var bytes = List<u8>()
+  var writer = stream.Writer.start(setup, more => bytes.extend(more))
+  for ticks in rests { writer.write(:rest(ticks), more => bytes.extend(more)) }
+  writer.finish(more => bytes.extend(more))
+  bytes
+}
+
+test "at any tick rate, frame n has the time n / fps, up to the stream's end" (
+  start: Minute,
+  tick_rate: Count,
+  fps: u8,
+  lengths: [u16; 3],
+) with scenarios {
+  rate = Int(fps) + 1
+  rests = lengths.map(length => Size(length % (tick_rate + 1)))
+  input = resting_stream(start, tick_rate, rests)
+  times = List.filled_by(rests.sum() * rate / tick_rate + 1, n => {
+    "{start}:{(n / rate).zero_pad(2)}.{(n % rate * 1000 / rate).zero_pad(3)}"
+  })
+
+  scenarios.run(main, autostart: false, scene: () => {
+    positions = run_command("frames --fps {rate}", input).stdout
+    expect positions.lines().map(line => copy line.cut(' ').0) == times
+    drawings = run_command("frames --fps {rate} --format braille", input).stdout
+    expect drawings.lines().filter(line => line.has(':')).map(line => copy line) == times
+  })
+}
+
 test "a frame between two ticks has its own time" with scenarios {
   with_designs(() => {
     write_file("crystal", wall_with(["land 2s"]).replace("ticks 100", "ticks 1024"))
@@ -162,12 +194,7 @@ test "a stream follows another only with the same gears, and flourishes that are
 
 test "no stream follows one that ends between minutes" with scenarios {
   with_designs(() => {
-    setup = Show(Design.read(wall_with(["land 2s"])), samples.at("12:00")).setup()
-    var bytes = List<u8>()
-    var writer = stream.Writer.start(setup, more => bytes.extend(more))
-    writer.write(:rest(5999), more => bytes.extend(more))
-    writer.finish(more => bytes.extend(more))
-    write_file("short", bytes)
+    write_file("short", resting_stream(samples.at("12:00"), 100, [5999]))
     expect run_command("steps small --after short -o next") == CommandResult {
       exit_code: 1,
       stderr: "clocks: the earlier stream ends partway through a minute or a move\n",

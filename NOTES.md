@@ -24,4 +24,4 @@
 - With `--from`, hand 1 starts on each shape's first angle, and every gear has last turned clockwise.
 - `--after` refuses a stream whose wall has another size, steps or slack, or that doesn't end on this design's digits.
 - Steps, ticks, speed, slack, turns, columns and rows are each kept in 16 bits, so none can be above 65,535.
-- `frames` includes a stream's first and last moments. On damage, it stops after the frames of the records before it.
+- `frames` includes a stream's first and last moments, and nothing later. A frame between two ticks has its own time, rounded down to a millisecond, and the hands of the earlier tick. On damage, it stops after the frames of the records before it.

@@ -25,7 +25,13 @@ spec fn Camera.is_due(self, frame: Int, wall: Wall) -> Bool {
   frame * wall.start.tick_rate <= wall.ticks * @rate
 }
 
-pub fn Camera.watch<E>(edit self, edit wall: Wall, burst: Burst, on_frame: fn(Wall) fails E) {
+// Passes on each frame with its time from the start.
+pub fn Camera.watch<E>(
+  edit self,
+  edit wall: Wall,
+  burst: Burst,
+  on_frame: fn(Wall, Duration) fails E,
+) {
   // No frame is taken from a time that the bursts haven't reached, and none that they have is left.
   claim if succeeds and @next_frame > old @next_frame { @is_due(@next_frame - 1, wall) }
   claim if succeeds { @is_finished() or not @is_due(@next_frame, wall) }
@@ -36,7 +42,7 @@ pub fn Camera.watch<E>(edit self, edit wall: Wall, burst: Burst, on_frame: fn(Wa
     due = i128(@next_frame) * wall.start.tick_rate
     if due > i128(start + burst.ticks()) * @rate { break }
     wall.run(burst, wall.ticks - start, Int(due / @rate) - start)
-    on_frame(wall)
+    on_frame(wall, 1us * Int(i128(@next_frame) * 1_000_000 / @rate))
     @next_frame += 1
   }
 

@@ -7,7 +7,7 @@ fn frames_of_a_minute(take camera: Camera) -> List<(Int, Int)> {
   var show = Show(Design.read(wall_with(["land 2s"])), at("12:00"))
   var wall = Wall(show.setup()), frames = List<(Int, Int)>()
   show.run_minute(burst => {
-    camera.watch(edit wall, burst, seen => frames.push((seen.ticks, seen.positions()[8])))
+    camera.watch(edit wall, burst, (seen, _) => frames.push((seen.ticks, seen.positions()[8])))
   })
 
   frames

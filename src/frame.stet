@@ -6,23 +6,24 @@ import ./wall { Wall }
 
 pub type Format = positions | braille | pgm
 
-pub fn render(wall: Wall, format: Format) -> List<u8> {
+// `elapsed` is the frame's time from the start, which may be after the wall's last tick.
+pub fn render(wall: Wall, elapsed: Duration, format: Format) -> List<u8> {
   match format {
-    :positions => positions(wall).into_bytes()
-    :braille => braille(wall).into_bytes()
+    :positions => positions(wall, elapsed).into_bytes()
+    :braille => braille(wall, elapsed).into_bytes()
     :pgm => pgm(wall)
   }
 }
 
-fn time_of_day(wall: Wall) -> Text {
-  ms = wall.start.minute.since_midnight * 60_000 + wall.elapsed().ms()
+fn time_of_day(wall: Wall, elapsed: Duration) -> Text {
+  ms = wall.start.minute.since_midnight * 60_000 + elapsed.ms()
   now = time.TimeOfDay.from_ms_since_midnight(ms % 24h.ms())
   "{now.hour.zero_pad(2)}:{now.minute.zero_pad(2)}:{now.second.zero_pad(2)}.{now.ms.zero_pad(3)}"
 }
 
 // Returns a line with the time, and then each hand's step.
-fn positions(wall: Wall) -> Text {
-  var line = time_of_day(wall)
+fn positions(wall: Wall, elapsed: Duration) -> Text {
+  var line = time_of_day(wall, elapsed)
   for position in wall.positions() { line.add(" {position}") }
   line + "\n"
 }
@@ -48,7 +49,7 @@ pub fn braille_size(grid: Grid) -> (Int, Int) {
 }
 
 // Returns a drawing for a terminal, with the time on a line below it.
-pub fn braille(wall: Wall) -> Text {
+pub fn braille(wall: Wall, elapsed: Duration) -> Text {
   grid = wall.start.grid
   (width, lines) = braille_size(grid)
   var cells = List.filled(width * (lines - 1), u8(0))
@@ -67,7 +68,7 @@ pub fn braille(wall: Wall) -> Text {
     drawing.push('\n')
   }
 
-  drawing + "{time_of_day(wall)}\n"
+  drawing + "{time_of_day(wall, elapsed)}\n"
 }
 
 // Turns an offset from a dial's middle into a number of dots from its edge.

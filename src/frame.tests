@@ -15,11 +15,11 @@ fn corners() -> Wall {
 }
 
 test "positions" {
-  expect render(corners(), :positions) == "07:05:00.000 0 1 2 3\n".bytes
+  expect render(corners(), 0s, :positions) == "07:05:00.000 0 1 2 3\n".bytes
 }
 
 test "braille" {
-  expect braille(corners()).lines() == [
+  expect braille(corners(), 0s).lines() == [
     "  ⢸         ",
     "  ⠘⠒⠒⠂⠒⠒⢲   ",
     "        ⠸   ",
@@ -28,7 +28,7 @@ test "braille" {
 }
 
 test "a picture has hands where they point, and nowhere else" {
-  picture = render(corners(), :pgm)
+  picture = render(corners(), 0s, :pgm)
   pixels = picture.strip_prefix("P5\n128 64\n255\n") else panic("the header is wrong")
   expect pixels.size == 128 * 64 and pixels[0] == 205
 
@@ -40,10 +40,11 @@ test "a picture has hands where they point, and nowhere else" {
 
 test "a second row of dials is drawn below the first" {
   tall = Wall(Setup { ..corners().start, grid: Grid { columns: 1, rows: 2 } })
-  expect braille(tall).lines()
+  expect braille(tall, 0s).lines()
     == ["  ⢸   ", "  ⠘⠒⠒⠂", "      ", "      ", "⠒⠒⢲   ", "  ⠸   ", "07:05:00.000"]
 
-  wide = render(corners(), :pgm).last_items(128 * 64).chunks(64).map(line => copy line)
+  wide = render(corners(), 0s, :pgm).last_items(128 * 64).chunks(64).map(line => copy line)
   stacked = List.filled_by(128, y => copy wide[2 * (y % 64) + y / 64])
-  expect render(tall, :pgm) == concat(["P5\n64 128\n255\n", stacked.flat_map(line => copy line)])
+  expect render(tall, 0s, :pgm)
+    == concat(["P5\n64 128\n255\n", stacked.flat_map(line => copy line)])
 }

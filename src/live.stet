@@ -54,7 +54,7 @@ fn play_until_clock_jumps(design: Design, source: TimeSource) {
   io.write_stdout(clear_screen)
   loop {
     show.run_minute(
-      burst => camera.watch(edit wall, burst, seen => draw(seen, start + seen.elapsed()))
+      burst => camera.watch(edit wall, burst, (seen, elapsed) => draw(seen, start, elapsed))
     )
 
     // A small jump leaves the clock in the same minute as the wall, but not as far into it.
@@ -65,9 +65,9 @@ fn play_until_clock_jumps(design: Design, source: TimeSource) {
 }
 
 // Frames that are late are dropped, which is how the wall catches up with a minute that has begun.
-fn draw(wall: Wall, due: MonotonicTime) {
-  wait = due - Clock.monotonic()
+fn draw(wall: Wall, start: MonotonicTime, elapsed: Duration) {
+  wait = start + elapsed - Clock.monotonic()
   if wait < -frame_time { return }
   if tasks.sleep(max(wait, 0s)) is not :woke { fail NoAnswer {} }
-  io.write_stdout(go_to_top + frame.braille(wall))
+  io.write_stdout(go_to_top + frame.braille(wall, elapsed))
 }

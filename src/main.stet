@@ -12,6 +12,7 @@ import ./outline { Mistake }
 import ./rehearsal
 import ./show { Mismatch, Rejection, Show }
 import ./stream
+import ./tape { Burst }
 import ./wall { Setup, Wall }
 
 // Plans and simulates a wall of two-handed dials that spells the time.
@@ -115,16 +116,26 @@ fn write_frames(file: Path?, options: Frames) {
 
   io.with_stdout(add => {
     // Even a stream with no bursts has its opening frame.
-    camera.watch(edit wall, :rest(0), seen => add(frame.render(seen, options.format)))
+    film(edit camera, edit wall, :rest(0), options.format, add)
     reader.each_burst(
       size => next_bytes(edit input, size),
-      burst => camera.watch(edit wall, burst, seen => add(frame.render(seen, options.format))),
+      burst => film(edit camera, edit wall, burst, options.format, add),
     )
   })
 
   if options.at is some(time) and not camera.is_finished() {
     fail Refusal { message: "the stream ends before {time}" }
   }
+}
+
+fn film(
+  edit camera: Camera,
+  edit wall: Wall,
+  burst: Burst,
+  format: frame.Format,
+  add: fn([u8]) fails io.Error,
+) {
+  camera.watch(edit wall, burst, (seen, elapsed) => add(frame.render(seen, elapsed, format)))
 }
 
 fn run(command: Command) -> u8 {

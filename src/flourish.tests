@@ -34,6 +34,15 @@ test "a move lasts a whole number of ticks, up to a minute" {
   expect mistake_in("land 60s") == "none"
 }
 
+fn ticks_in(length: Str, tick_rate: Int) -> Ticks? {
+  read_ticks(Line { number: 1, words: [] }, length, tick_rate) catch _ { none }
+}
+
+test "a whole number of ticks needn't be a whole number of microseconds" {
+  expect ticks_in("5.0009765625s", 1024) == 5121
+  expect ticks_in("1.0078125s", 32_768) == 33_024
+}
+
 test "words that a move would ignore are mistakes" {
   expect mistake_in("land 5s 90") == "expected a landing such as 'land 5s' or 'land 5s cw'"
   expect mistake_in(each("spin 5s", "spin 5s cw", "spin 5s 90 cw 1"))

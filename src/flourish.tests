@@ -1,4 +1,5 @@
 import ./design { Design }
+import ./hardware { Count }
 import ./samples { wall_with }
 
 fn moves_of(lines: [Str]) -> List<Move> { Design.read(wall_with(lines)).flourishes[0].moves }
@@ -41,6 +42,22 @@ fn ticks_in(length: Str, tick_rate: Int) -> Ticks? {
 test "a whole number of ticks needn't be a whole number of microseconds" {
   expect ticks_in("5.0009765625s", 1024) == 5121
   expect ticks_in("1.0078125s", 32_768) == 33_024
+}
+
+// Fifteen places are enough for any length that can be written exactly, since 2^15 is the highest
+// power of two in a tick rate.
+fn in_seconds(count: Int, per_second: Int) -> Text {
+  places = i128(count % per_second) * 1_000_000_000_000_000 / per_second
+  "{count / per_second}.{Int(places).zero_pad(15)}s"
+}
+
+test "at any tick rate, every whole number of ticks can be written, and no half of one" (
+  tick_rate: Count,
+  number: u32,
+) {
+  ticks = Int(number) % (60 * tick_rate) + 1
+  expect ticks_in(in_seconds(ticks, tick_rate), tick_rate) == i32(ticks)
+  expect ticks_in(in_seconds(2 * ticks - 1, 2 * tick_rate), tick_rate) is none
 }
 
 test "words that a move would ignore are mistakes" {

@@ -18,7 +18,7 @@
 - Flourishes take turns in the order that they're written, beginning again with the first at 00:00. The wall holds the time until a flourish has just long enough left to end on the minute.
 - Each flourish is judged on all 1,440 minutes, even those that aren't its turn. It's rejected if it lasts over a minute, or if a move lacks time for a dial's longer travel plus the larger of its two slacks.
 - The top speed is rounded down to one step in a whole number of ticks, so `speed 300` with `ticks 1000` allows 250.
-- An angle is rounded to the nearest step. A move's length has to be a whole number of ticks.
+- An angle is rounded to the nearest step. A move's length has to be a whole number of ticks, to the microsecond, so with `ticks 3` a tick can be written as 0.333333s.
 - Exactly half a turn goes clockwise. Slack doesn't count as travel in a pairing. If both pairings need the same travel, the one whose longer journey is shorter wins, and then the one that doesn't trade.
 - Pulses that take up slack are spread over the move with the others, so a reversing hand starts a little late.
 - With `--from`, hand 1 starts on each shape's first angle, and every gear has last turned clockwise.

@@ -87,9 +87,12 @@ fn read_ticks(line: Line, word: Str, tick_rate: Int) -> Ticks {
     fail line.mistake("a move takes more than 0s, and at most 60s")
   }
 
+  // The length was only read to the microsecond, and a tick needn't be a whole number of those.
   millionths = length.micros() * tick_rate
-  if millionths % 1_000_000 != 0 { fail line.mistake("{word} isn't a whole number of ticks") }
-  i32(millionths / 1_000_000)
+  ticks = (millionths + 500_000) / 1_000_000
+  is_within_a_microsecond = (ticks * 1_000_000 - millionths).abs() < tick_rate
+  if not is_within_a_microsecond { fail line.mistake("{word} isn't a whole number of ticks") }
+  i32(ticks)
 }
 
 // What a line says about one hand: the words of its angle, if any, and then its way.

@@ -42,6 +42,8 @@ fn ticks_in(length: Str, tick_rate: Int) -> Ticks? {
 test "a whole number of ticks needn't be a whole number of microseconds" {
   expect ticks_in("5.0009765625s", 1024) == 5121
   expect ticks_in("1.0078125s", 32_768) == 33_024
+  expect ticks_in(each("0.666666s", "0.666667s"), 3) == 2
+  expect ticks_in(each("0.666665s", "0.666668s", "1.000001s", "1us"), 3) is none
 }
 
 // Fifteen places are enough for any length that can be written exactly, since 2^15 is the highest

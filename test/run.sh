@@ -30,6 +30,20 @@ expect_text out 'wave: rejected'
 expect_exit 2 "$PROGRAM" check missing
 expect_text err 'no such file or folder'
 
+# Output that can't be written is reported in the same way by each command.
+if [ -w /dev/full ]; then
+  to_full_disk() { "$PROGRAM" "$@" > /dev/full; }
+  expect_full_disk() {
+    expect_exit 2 to_full_disk "$@"
+    expect_text err 'the disk is full'
+  }
+
+  "$PROGRAM" steps "$lobby" --from 12:00 --out minute
+  expect_full_disk steps "$lobby" --from 12:00
+  expect_full_disk frames minute
+  expect_full_disk check "$lobby"
+fi
+
 expect_exit 0 "$PROGRAM" --help
 expect_text out usage
 

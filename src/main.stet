@@ -53,11 +53,13 @@ fn read_design(file: Path) -> Design { Design.read(io.read_text(file)) }
 fn check(file: Path) -> u8 {
   design = read_design(file)
   var exit_code = u8(0)
-  for flourish in design.flourishes {
-    verdict = rehearsal.judge(design, flourish)
-    Console.print("{flourish.name}: {verdict}")
-    if verdict is not :accepted(_) { exit_code = 1 }
-  }
+  io.with_stdout(
+    add => for flourish in design.flourishes {
+      verdict = rehearsal.judge(design, flourish)
+      add("{flourish.name}: {verdict}\n")
+      if verdict is not :accepted(_) { exit_code = 1 }
+    }
+  )
 
   exit_code
 }

@@ -54,16 +54,18 @@ These hold for every design and however long the wall runs. They're claims on th
 | Every hand that moves takes its last step on the move's last tick, and the others get no pulse. The vector loop spreads each motor's pulses evenly. | `run_move`, `interleave` |
 | Slack never builds up. All the pulses since the start, driven one at a time through the gears, leave each hand and gear just where the controller believes it is. | `Show` |
 | No two pulses of a motor are closer than its top speed allows, even across moves and minutes. | `Show`, `Hardware.pulse_gap` |
-| The simulated wall follows each burst of pulses just as if it took them one at a time. If a show resumes from such a wall, it starts with each hand and gear as it was left. | `Wall.run`, `Wall.setup`, `Show.resume` |
+| The simulated wall starts as it's set up, and follows each burst of pulses just as if it took them one at a time. | `Wall.new`, `Wall.run`, `Wall.positions` |
+| A show of accepted flourishes resumes from such a wall exactly when that has stopped on the minute, on this design's digits, with the same size, steps and slack, and no motor partway across its slack. It starts at the time that the wall had reached, with each hand and gear as it was left. | `Wall.setup`, `Show.resume` |
+| No frame is taken from a time that the stream hasn't reached. | `Camera.watch` |
 
 ## Where the proofs stop
 - **They begin with the design as it was read.** Reading it, working out a pattern's angles and rounding them to steps are only tested. So is putting the right glyph in each place of the face, though the glyphs are proved to fill the wall.
-- **They end at `send`,** in [src/tape.stet](src/tape.stet), which notes each burst for the claims. That it passes each one on, and that none goes around it, are only tested. So are the stream's bytes and checksums, reading them back for `frames` and `--after`, and that `--after` accepts a stream that matches.
+- **They end at `send`,** in [src/tape.stet](src/tape.stet), which notes each burst for the claims. That it passes each one on, and that none goes around it, are only tested. So are the stream's bytes and checksums, and reading them back for `frames` and `--after`.
 - **They suppose the gear in [src/track.stet](src/track.stet),** which has just the slack that the design gives it and never misses a pulse. A real wall also has to start as the stream's header says.
 
 ## What's only tested, or checked as it runs
 - The whole program is tested by test/controller.py, which drives its own gears from a real stream, and then checks the frames of a whole day against the drawn digits.
 - On generated flourishes, the number and direction of each motor's pulses in each move are compared with a model that works from the designer's numbers.
-- Whose turn it is among the flourishes, the rest before each, ties between pairings, and the numbers in a verdict are tested.
-- The commands, the timing of frames, the pictures and `play`, including jumps of the clock, are tested.
+- Whose turn it is among the flourishes, the rest before each, the order of its moves, ties between pairings, and the numbers in a verdict are tested.
+- The commands, each frame's time and which tick it shows, the pictures and `play`, including jumps of the clock, are tested.
 - That each pattern has a shape for every dial, and each motor has a slack, is checked whenever a design is read.

@@ -75,9 +75,13 @@ pub fn Show.new(design: Design, minute: Minute) -> Show {
 // Starts where an earlier stream left the wall, with any hands that have traded places, and each
 // gear on the side of its slack that it was left on.
 pub fn Show.resume(design: Design, setup: Setup) -> Show {
-  claim if succeeds {
-    result.motors == setup.motors and result.minute == setup.minute and result.is_at_start()
-  }
+  claim succeeds
+    == (setup.grid == design.face.grid
+      and setup.circle == design.hardware.circle
+      and are_posed(setup.motors, design.face.spell(setup.minute), design.hardware)
+      and every flourish in design.flourishes { rehearsal.always_fits(design, flourish) })
+  claim if succeeds { result.design == design and result.minute == setup.minute }
+  claim if succeeds { result.motors == setup.motors and result.is_at_start() }
 
   if setup.grid != design.face.grid
       or setup.circle != design.hardware.circle
@@ -131,6 +135,8 @@ fn homed_motors(design: Design, minute: Minute) -> List<Motor> {
 
 pub fn Show.setup(self) -> Setup {
   claim result.motors == @motors and result.minute == @minute
+  claim result.grid == @design.face.grid and result.circle == @design.hardware.circle
+  claim result.tick_rate == @design.hardware.tick_rate
 
   Setup {
     grid: @design.face.grid,

@@ -17,18 +17,35 @@ pub data Setup { grid: Grid, circle: Circle, tick_rate: Count, minute: Minute, m
 pub type Wall { pub readonly start: Setup, pub readonly ticks: Int = 0, gears: List<Gear> }
 
 pub fn Wall.new(start: Setup) -> Wall {
+  claim result.start == start and result.ticks == 0 and result.gears.size == start.motors.size
+  claim every i, motor in start.motors { result.gears[i] == motor.gear() }
+
   Wall { start, gears: start.motors.map(motor => motor.gear()) }
 }
 
 pub fn Wall.elapsed(self) -> Duration { Duration.from_ms(@ticks * 1000 / @start.tick_rate) }
 
 pub fn Wall.positions(self) -> List<Position> {
+  claim result.size == @gears.size
+  claim every i, gear in @gears { result[i] == gear.hand.floor_mod(@start.circle) }
+
   @gears.map(gear => u16(gear.hand.floor_mod(@start.circle)))
 }
 
 // Returns where another stream would start, or none unless the wall is on the minute, with every
 // gear in contact.
 pub fn Wall.setup(self) -> Setup? {
+  claim (result is not none)
+    == (@ticks % (60 * @start.tick_rate) == 0
+      and every gear in @gears { gear.contact() is not none })
+
+  // The next stream is for the same wall, and starts at the time that this one has reached.
+  claim if result is some(setup) {
+    setup == Setup { ..@start, minute: setup.minute, motors: setup.motors }
+      and setup.minute.since_midnight
+        == (@start.minute.since_midnight + @ticks / @start.tick_rate / 60) % (24 * 60)
+  }
+
   // The next stream starts from each gear just as it is.
   claim if result is some(setup) {
     setup.motors.size == @gears.size and every i, gear in @gears {

@@ -20,3 +20,9 @@ test "an angle is rounded to a step within one turn" {
   expect [90.0, -90.0, 450.0, 1.0, 359.9].map(degrees => nearest_step(degrees, 200))
     == [50, 150, 50, 1, 0]
 }
+
+test "on any circle, a step is within half a step of its angle" (tenths: i16, circle: Circle) {
+  // This counts in 3,600ths of a step, so it's exact.
+  error = 3600 * Int(nearest_step(F64(tenths) / 10.0, circle)) - Int(tenths) * circle
+  expect (error + 1800).floor_mod(3600 * circle) <= 3600
+}

@@ -1,9 +1,12 @@
 # Notes
 
 ## Open questions
+- How should a running wall change its time, as for summer time? For now it can't: `--after` only counts on, and `--from` needs the hands put back at their start first. If they aren't, any that have traded places spell the wrong shapes from then on. `--after` could instead take a new time, and move the hands to it.
+- Should a running wall be able to take a new slack for a worn gear, or new digits? For now `--after` refuses both, so either needs `--from`, as above.
+- Should a flourish be rejected only if it really would be late? For now it's judged as if every move reversed and the slacker motor had the longer journey, so some that would always fit are rejected. The designer has to give those more time.
 - Should one rejected flourish stop the whole design? For now it does, so that nobody installs a show with a flourish silently missing.
 - Do the motors need to speed up and slow down gradually? For now each move runs at one speed, so a design's top speed has to be one that a motor can start, stop and reverse at.
-- How does a real wall find its hands when it's switched on? For now a stream says where they start, and putting them there is the controller's job.
+- How does a real wall find its hands when it's switched on? For now a stream says where they start, and putting them there is the controller's job. Nothing finds them again later, so a pulse that a motor misses is never made up.
 
 ## Rules that must always hold
 1. On the minute, every hand is on the exact step that spells the time.
@@ -23,5 +26,7 @@
 - Pulses that take up slack are spread over the move with the others, so a reversing hand starts a little late.
 - With `--from`, hand 1 starts on each shape's first angle, and every gear has last turned clockwise.
 - `--after` refuses a stream whose wall has another size, steps or slack, or that doesn't end on this design's digits.
+- `--out` replaces its file only once the stream is whole. If `steps` is interrupted, what it had written stays in a hidden file beside it, until the next stream is saved under that name.
+- `play` looks at the terminal's size only when it starts.
 - Steps, ticks, speed, slack, turns, columns and rows are each kept in 16 bits, so none can be above 65,535.
 - `frames` includes a stream's first and last moments, and nothing later. A frame between two ticks has its own time, rounded down to a millisecond, and the hands of the earlier tick. On damage, it stops after the frames of the records before it.

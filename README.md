@@ -26,7 +26,7 @@ Start from [designs/lobby.clocks](designs/lobby.clocks). Angles are degrees cloc
 | `ticks 1000` | Ticks in a second. A motor can only step on a tick |
 | `speed 250` | A motor's top speed, in steps a second |
 | `slack 4` | Steps that a motor takes, after it reverses, before its hand follows |
-| `motor 3 2 1 slack 11` | Another slack for the dial in column 3, row 2, and its hand 1 (of 2) |
+| `motor 3 2 1 slack 11` | Another slack for the dial in column 3, row 2, counting from the top left, and its hand 1 (of 2) |
 | `hands interchangeable` | Either hand may take either angle. With `distinct`, hand 1 always takes the first |
 | `shape ┌ 90 180` | A character that stands for a dial with these two angles |
 | `glyphs 0 1 2` | Glyphs that are drawn side by side with shapes, on indented lines below |

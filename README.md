@@ -56,7 +56,7 @@ These hold for every design and however long the wall runs. They're claims on th
 | No two pulses of a motor are closer than its top speed allows, even across moves and minutes. | `Show`, `Hardware.pulse_gap` |
 | The simulated wall starts as it's set up, and follows each burst of pulses just as if it took them one at a time. | `Wall.new`, `Wall.run`, `Wall.positions` |
 | A show of accepted flourishes resumes from such a wall exactly when that has stopped on the minute, on this design's digits, with the same size, steps and slack, and no motor partway across its slack. It starts at the time that the wall had reached, with each hand and gear as it was left. | `Wall.setup`, `Show.resume` |
-| No frame is taken from a time that the stream hasn't reached. | `Camera.watch` |
+| A frame falls due exactly when the stream reaches its time. Writing it out is only tested. | `Camera.watch` |
 
 ## Where the proofs stop
 - **They begin with the design as it was read.** Reading it, working out a pattern's angles and rounding them to steps are only tested. So is putting the right glyph in each place of the face, though the glyphs are proved to fill the wall.

@@ -8,6 +8,17 @@ pub fn Minute.next(self) -> Minute {
   Minute { since_midnight: (@since_midnight + 1) % minutes_per_day }
 }
 
+pub fn Minute.plus(self, minutes: Size) -> Minute {
+  Minute { since_midnight: (@since_midnight + minutes) % minutes_per_day }
+}
+
+// Returns the minutes from this time to another, counting on through midnight.
+pub fn Minute.until(self, later: Minute) -> Size {
+  claim result < minutes_per_day and @plus(result) == later
+
+  (later.since_midnight - @since_midnight).floor_mod(minutes_per_day)
+}
+
 pub fn Minute.digits(self) -> [Int; 4] {
   claim every digit in result { 0 <= digit <= 9 }
   claim result[2] < 6

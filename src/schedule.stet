@@ -1,0 +1,91 @@
+// Which flourish lands on each time of day.
+import ./minute { Minute, minutes_per_day }
+import ./outline { Mistake }
+
+type Interval = Int where 1 <= it <= minutes_per_day
+
+// One line of a schedule. `turns` has a flourish's place in the design for each of its names.
+data Entry { line: Int, first: Minute, last: Minute, interval: Interval, turns: List<Size> }
+  where turns.size > 0
+
+// Whether the time is in the line's range, and is one of those that `every` keeps.
+spec fn Entry.has(self, time: Minute) -> Bool {
+  (first, last, now) = (@first.since_midnight, @last.since_midnight, time.since_midnight)
+  is_in_range = if first <= last { first <= now <= last } else { now >= first or now <= last }
+  is_in_range and @first.until(time) % @interval == 0
+}
+
+// Whether line `n` is the first that has this time.
+spec fn wins(entries: [Entry], n: Int, time: Minute) -> Bool {
+  require 0 <= n < entries.size
+
+  entries[n].has(time) and every earlier in 0..n { not entries[earlier].has(time) }
+}
+
+// How many times line `n` wins in this many minutes from its range's start.
+spec fn wins_within(entries: [Entry], n: Int, minutes: Int) -> Int {
+  require 0 <= n < entries.size
+
+  range_list(0, minutes).count(offset => wins(entries, n, entries[n].first.plus(offset)))
+}
+
+// The flourish whose turn it is at a time that line `n` wins.
+spec fn turn_at(entries: [Entry], n: Int, time: Minute) -> Int {
+  require 0 <= n < entries.size
+
+  entry = entries[n]
+  entry.turns[wins_within(entries, n, entry.first.until(time)) % entry.turns.size]
+}
+
+pub type Schedule { turns: List<Size> } where turns.size == minutes_per_day
+
+// Returns the place in the design of the flourish that lands on this time.
+pub fn Schedule.landing_on(self, time: Minute) -> Size { @turns[time.since_midnight] }
+
+fn Schedule.new(entries: [Entry]) -> Schedule {
+  claim succeeds
+    == ((every n in 0..entries.size {
+      any time: Minute { wins(entries, n, time) }
+    })
+      and every time: Minute {
+        any entry in entries { entry.has(time) }
+      })
+
+  claim if succeeds {
+    every n in 0..entries.size {
+      every time: Minute {
+        if wins(entries, n, time) { result.landing_on(time) == turn_at(entries, n, time) }
+      }
+    }
+  }
+
+  var day = List<Size?>.filled(minutes_per_day, none)
+  for entry in entries {
+    if entry.take_free_times(edit day) == 0 {
+      fail Mistake { line: entry.line, message: "earlier lines take all of this line's times" }
+    }
+  }
+
+  var turns = List<Size>()
+  for since_midnight, turn in day {
+    time = Minute { since_midnight }
+    turns.push(turn
+      else fail Mistake { line: none, message: "the schedule has no line for {time}" })
+  }
+
+  Schedule { turns }
+}
+
+// Gives the line's flourishes those of its times that are still free, and returns how many it won.
+fn Entry.take_free_times(self, edit day: [Size?]) -> Size {
+  var won: Size = 0
+  for offset in 0..@first.until(@last) + 1 {
+    time = @first.plus(offset)
+    if offset % @interval == 0 and day[time.since_midnight] is none {
+      day[time.since_midnight] = @turns[won % @turns.size]
+      won += 1
+    }
+  }
+
+  won
+}

@@ -4,12 +4,14 @@ import ./flourish { Flourish, Pose }
 import ./hardware { Hardware }
 import ./minute { Minute }
 import ./outline { Mistake, Outline }
+import ./schedule { Schedule }
 
-pub data Design { hardware: Hardware, face: Face, flourishes: List<Flourish> }
+pub data Design { hardware: Hardware, face: Face, flourishes: List<Flourish>, schedule: Schedule? }
   where flourishes.size > 0,
     face.circle == hardware.circle,
     hardware.slack.size == face.grid.motors(),
-    every flourish in flourishes { flourish.suits(face) }
+    every flourish in flourishes { flourish.suits(face) },
+    schedule is not some(day) or day.suits(flourishes.size)
 
 pub fn Design.read(text: Str) -> Design {
   sections = Outline.read(text)
@@ -17,7 +19,17 @@ pub fn Design.read(text: Str) -> Design {
   motors = Hardware.read(sections, layout.grid)
   flourishes = sections.all(:flourish).map(section => Flourish.read(section, layout.grid, motors))
   if flourishes.is_empty() { fail Mistake { line: none, message: "there's no flourish" } }
-  Design { hardware: motors, face: layout, flourishes }
+  Design { hardware: motors, face: layout, flourishes, schedule: Schedule.read(sections) }
+}
+
+// Returns the place of the flourish that runs during this minute, and so lands on the next.
+pub fn Design.turn_during(self, minute: Minute) -> Size {
+  claim result < @flourishes.size
+
+  match @schedule {
+    some(day) => day.landing_on(minute.next())
+    none => minute.since_midnight % @flourishes.size
+  }
 }
 
 // Returns each dial's shape in a pose of the flourish that runs during this minute.

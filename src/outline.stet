@@ -20,6 +20,7 @@ pub table Keyword | has_body: Bool {
   shape           | false
   glyphs          | true
   flourish        | true
+  schedule        | true
 }
 
 pub data Line { number: Int, words: List<Text> }
@@ -50,7 +51,7 @@ pub fn Outline.read(text: Str) -> Outline {
 
     if content[0].is_space() {
       if sections.last()?.keyword.has_body != true {
-        fail line.mistake("only the lines below 'glyphs' or 'flourish' are indented")
+        fail line.mistake("only the lines below 'glyphs', 'flourish' or 'schedule' are indented")
       }
 
       sections[sections.size - 1].body.push(line)

@@ -1,6 +1,6 @@
 // Which flourish lands on each time of day.
 import ./minute { Minute, minutes_per_day }
-import ./outline { Mistake }
+import ./outline { Line, Mistake, Outline }
 
 type Interval = Int where 1 <= it <= minutes_per_day
 
@@ -41,6 +41,9 @@ pub type Schedule { turns: List<Size> } where turns.size == minutes_per_day
 
 // Returns the place in the design of the flourish that lands on this time.
 pub fn Schedule.landing_on(self, time: Minute) -> Size { @turns[time.since_midnight] }
+
+// Whether a design with this many flourishes has all that the schedule names.
+pub fn Schedule.suits(self, flourishes: Size) -> Bool { @turns.all(turn => turn < flourishes) }
 
 fn Schedule.new(entries: [Entry]) -> Schedule {
   claim succeeds
@@ -88,4 +91,53 @@ fn Entry.take_free_times(self, edit day: [Size?]) -> Size {
   }
 
   won
+}
+
+// Returns none if the design has no schedule.
+pub fn Schedule.read(design: Outline) -> Schedule? {
+  if design.all(:schedule).is_empty() { return none }
+
+  section = design.only(:schedule)
+  if not section.heading.words.is_empty() {
+    fail section.heading.mistake("a schedule's lines go below 'schedule', indented")
+  }
+
+  places = read_places(design)
+  Schedule(section.body.map(line => read_entry(line, places)))
+}
+
+// Returns each flourish's place in the design, by its name.
+fn read_places(design: Outline) -> Map<Text, Size> {
+  var places = Map<Text, Size>()
+  for place, section in design.all(:flourish) {
+    (line, name) = (section.heading, section.value())
+    if name == "every" {
+      fail line.mistake("with a schedule, no flourish can be named 'every'")
+    }
+
+    if places.has(name) { fail line.mistake("the flourish '{name}' is given twice") }
+    places[name] = place
+  }
+
+  places
+}
+
+fn read_entry(line: Line, places: Map<Text, Size>) -> Entry {
+  (interval, names) = match line.words {
+    [_, "every", count, _, ..] => (line.whole_number(count, 1, minutes_per_day), line.words[3..])
+    [_, name, ..] if name != "every" => (1, line.words[1..])
+    else => fail line.mistake("expected a line such as '12:00 wave' or '08:00-18:00 every 5 wave'")
+  }
+
+  (first, last) = read_range(line, line.words[0])
+  turns = names.map(name => places.get(name) else fail line.mistake("there's no flourish '{name}'"))
+  Entry { line: line.number, first, last, interval, turns }
+}
+
+// A single time is a range that ends where it starts.
+fn read_range(line: Line, word: Str) -> (Minute, Minute) {
+  (start, end) = word.cut('-')
+  (some(first), some(last)) = (Minute.read(start), Minute.read(end else start))
+    else fail line.mistake("expected a time such as 12:00 or 08:00-18:00, not '{word}'")
+  (first, last)
 }

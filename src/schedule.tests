@@ -76,3 +76,70 @@ test "a schedule agrees with a model written from the ticket" (
   schedule = Schedule(entries)
   expect day.all(time => given.get(time.since_midnight) == schedule.landing_on(time))
 }
+
+// The schedule's first line is line 4.
+fn read_lines(lines: Str) -> Schedule? {
+  Schedule.read(Outline.read("flourish a\nflourish b\nschedule\n  {lines}\nflourish c"))
+}
+
+fn mistake_in(lines: Str) -> Text {
+  _ = read_lines(lines) catch mistake { return "{mistake}" }
+  "none"
+}
+
+test "each kind of line is read, and may name a flourish that comes later" {
+  expect read_lines("12:00 c\n  8:00 every 1440 b\n  22:00-06:00 every 5 b b c\n  00:00-23:59 a")
+    == Schedule([
+      entry_for("12:00", "12:00", 1, [2]),
+      entry_for("08:00", "08:00", 1440, [1]),
+      entry_for("22:00", "06:00", 5, [1, 1, 2]),
+      entry_for("00:00", "23:59", 1, [0]),
+    ])
+}
+
+test "a malformed line is a mistake" {
+  expect mistake_in(each("12:00", "a", "12:00 every", "12:00 every 5", "12:00 every a"))
+    == "line 4: expected a line such as '12:00 wave' or '08:00-18:00 every 5 wave'"
+}
+
+test "a time or a range has to be on the clock" {
+  word = each("24:00", "12:60", "08:00-24:00", "08:00-", "-08:00", "1:00-2:00-3:00", "noon")
+  expect mistake_in("{word} a")
+    == "line 4: expected a time such as 12:00 or 08:00-18:00, not '{word}'"
+}
+
+test "an interval is from 1 to 1440" {
+  count = each("0", "1441", "-5", "2.5", "b")
+  expect mistake_in("00:00-23:59 every {count} a")
+    == "line 4: expected a whole number from 1 to 1440, not '{count}'"
+}
+
+test "an unknown name is a mistake, even if its turn would never come" {
+  expect mistake_in("12:00 a d") == "line 4: there's no flourish 'd'"
+  expect mistake_in("12:00 a every 5") == "line 4: there's no flourish 'every'"
+}
+
+test "a line has to win a time" {
+  expect mistake_in("08:00-09:00 every 5 a\n  08:10-08:39 every 10 b\n  00:00-23:59 c")
+    == "line 5: earlier lines take all of this line's times"
+}
+
+test "the earliest time with no line is named" {
+  expect mistake_in("08:00-18:00 a\n  18:02-07:58 b") == "the schedule has no line for 07:59"
+  expect mistake_in(each("", "00:01-23:58 a")) == "the schedule has no line for 00:00"
+  expect mistake_in("00:00-23:58 a") == "the schedule has no line for 23:59"
+}
+
+test "a design has one schedule at most, with nothing beside its keyword" {
+  expect mistake_in("00:00-23:59 a\nschedule") == "line 5: 'schedule' is given twice"
+  expect Schedule.read(
+    Outline.read("flourish a\nschedule weekday\n  00:00-23:59 a")
+  ) fails Mistake { line: some(2), .. }
+}
+
+test "only a schedule needs names that can be told apart" {
+  expect mistake_in("00:00-23:59 a\nflourish b") == "line 5: the flourish 'b' is given twice"
+  expect mistake_in("00:00-23:59 a\nflourish every")
+    == "line 5: with a schedule, no flourish can be named 'every'"
+  expect Schedule.read(Outline.read("flourish every\nflourish every")) is none
+}

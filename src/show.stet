@@ -161,7 +161,7 @@ pub fn Show.run_minute<E>(edit self, emit: fn(Burst) fails E) {
 
   // If `emit` fails, the show stays on its minute, since no flourish was judged from anywhere else.
   var motors = copy @motors, sent = @sent
-  flourish = @design.flourishes[@minute.since_midnight % @design.flourishes.size]
+  flourish = @design.flourishes[@design.turn_during(@minute)]
   rest = 60 * @design.hardware.tick_rate - flourish.ticks()
   if rest > 0 {
     tape.send(:rest(rest), edit sent, emit)

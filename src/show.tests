@@ -195,6 +195,19 @@ test "flourishes take turns, and begin again with the first at midnight" {
   expect List.filled_by(8, _ => pulses_by_third(edit show)[0][5]) == [7, 1, 2, 3, 4, 5, 1, 2]
 }
 
+test "a schedule gives each time its flourish, wherever the show starts" {
+  var text = small_wall + "schedule\n  00:00 f3\n  23:57-00:03 every 2 f1 f2\n  00:00-23:59 f4\n"
+  for degrees in 1..=4 {
+    text.add("flourish f{degrees}\n  move 20s 225, {225 + degrees}\n  land 40s\n")
+  }
+
+  // These are the flourishes that land on 23:56 to 00:04.
+  turns = [4, 1, 4, 2, 3, 1, 4, 2, 4]
+  skipped = each(0..9)
+  var show = Show(Design.read(text.replace("slack 5", "slack 0")), at("23:55").plus(skipped))
+  expect List.filled_by(9 - skipped, _ => pulses_by_third(edit show)[0][5]) == turns[skipped..]
+}
+
 test "in the lobby, no motor is too fast, and all that move in a landing end on its last tick" {
   var show = Show(Design.read(lobby), at("09:58"))
   var tick = 0, last_pulse = List.filled(156, 0)

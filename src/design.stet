@@ -32,6 +32,12 @@ pub fn Design.turn_during(self, minute: Minute) -> Size {
   }
 }
 
+// Whether the flourish in this place has to fit in this minute. Without a schedule it always does,
+// even when it isn't its turn.
+pub fn Design.is_judged_during(self, place: Int, minute: Minute) -> Bool {
+  @schedule is none or @turn_during(minute) == place
+}
+
 // Returns each dial's shape in a pose of the flourish that runs during this minute.
 pub fn Design.shapes(self, pose: Pose, minute: Minute) -> List<Shape> {
   claim never panics

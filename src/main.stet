@@ -54,10 +54,10 @@ fn check(file: Path) -> u8 {
   design = read_design(file)
   var exit_code = u8(0)
   io.with_stdout(
-    add => for flourish in design.flourishes {
-      verdict = rehearsal.judge(design, flourish)
+    add => for place, flourish in design.flourishes {
+      verdict = rehearsal.judge(design, place)
       add("{flourish.name}: {verdict}\n")
-      if verdict is not :accepted(_) { exit_code = 1 }
+      if verdict.is_rejection() { exit_code = 1 }
     }
   )
 

@@ -4,7 +4,7 @@ import server/scenarios {
   CommandResult, move_clock, read_file, read_file_bytes, run_command, start_command, write_file,
 }
 import ./hardware { Count }
-import ./samples { lobby, wall_with }
+import ./samples { lobby, office, schedule_of, wall_with }
 
 fn with_designs(scene: fn()) {
   small = wall_with(["land 2s"])
@@ -40,6 +40,51 @@ test "check fails even if only an earlier flourish is rejected" with scenarios {
   })
 }
 
+// The office's week, with a draft that's too long, and a quick flourish for these times.
+fn office_week(quick_times: Str) -> Text {
+  office + "flourish draft\n  hold 60s\n  land 2s\n" + schedule_of([
+    "12:00 noon",
+    "08:00-18:00 every 15 wave back",
+    "{quick_times} quick",
+    "00:00-23:59 plain",
+  ])
+}
+
+test "check judges each flourish on its own times, and leaves drafts alone" with scenarios {
+  (quick_times, exit_code, verdict) = each(
+    ("22:01-22:09", u8(0), "accepted, and uses up to 70% of a motor's steps"),
+    (
+      "22:01-22:10",
+      u8(1),
+      "rejected: line 24 has time for 10 steps, but the dial in column 5, row 1 may need 23 on the way to 22:10",
+    ),
+  )
+  with_designs(() => {
+    write_file("week", office_week(quick_times))
+    expect run_command("check week") == CommandResult {
+      exit_code,
+      stdout: "plain: accepted, and uses up to 23% of a motor's steps\n"
+        + "quick: {verdict}\n"
+        + "wave: accepted, and uses up to 14% of a motor's steps\n"
+        + "back: accepted, and uses up to 19% of a motor's steps\n"
+        + "noon: accepted, and uses up to 13% of a motor's steps\n"
+        + "draft: not scheduled\n",
+    }
+
+    // A rejection stops even a stream that wouldn't reach its time, and a draft stops nothing.
+    expect run_command("steps week --from 12:00 -o stream").exit_code == exit_code
+    expect (read_file_bytes("stream") is none) == (exit_code == 1)
+  })
+}
+
+test "a schedule that leaves out a time is refused" with scenarios {
+  with_designs(() => {
+    write_file("gap", office + schedule_of(["08:00-18:00 wave", "18:02-07:58 plain"]))
+    expect run_command("check gap")
+      == CommandResult { exit_code: 1, stderr: "clocks: the schedule has no line for 07:59\n" }
+  })
+}
+
 test "a design needs a flourish" with scenarios {
   with_designs(() => {
     write_file("bare", samples.small_wall)
@@ -62,7 +107,15 @@ test "a damaged design is judged or refused, and never panics" (position: u16, n
   index = Int(position) % bytes.size
   if new_byte is some(byte) { bytes[index] = byte } else { bytes.truncate(index) }
   design = Design.read(bytes.utf8_lossy()) catch _ { return }
-  _ = rehearsal.judge(design, design.flourishes[0])
+  _ = rehearsal.judge(design, 0)
+}
+
+test "a damaged schedule is read or refused, and never panics" (position: u8, new_byte: u8?) {
+  var bytes =
+    schedule_of(["12:00 noon", "22:00-06:00 every 15 wave back", "0:00-23:59 plain"]).into_bytes()
+  index = Int(position) % bytes.size
+  if new_byte is some(byte) { bytes[index] = byte } else { bytes.truncate(index) }
+  _ = Design.read(office + bytes.utf8_lossy()) catch _ { return }
 }
 
 test "a stream's frames run across midnight" with scenarios {
@@ -219,6 +272,21 @@ test "play draws the stream's frames as their times come" with scenarios {
     expect process.stdout().ends_with(on_the_minute)
     _ = tasks.sleep(1s)
     expect process.stdout().ends_with("10:00:01.000\n")
+    process.signal(:term)
+    expect process.wait_for_exit(1s) == 143
+  })
+}
+
+test "play follows the schedule" with scenarios {
+  with_designs(() => {
+    write_file("week", office_week("22:01"))
+    write_file("always", office + schedule_of(["00:00-23:59 noon"]))
+    expect run_command("steps always --from 11:59 -o stream") == CommandResult {}
+    mid_spin = run_command("frames stream --format braille --at 32s").stdout
+
+    process = start_command("play week --from 11:59", has_terminal: true)
+    _ = tasks.sleep(32.02s)
+    expect process.stdout().ends_with(mid_spin)
     process.signal(:term)
     expect process.wait_for_exit(1s) == 143
   })

@@ -4,6 +4,10 @@ pub const minutes_per_day = 24 * 60
 
 pub data Minute { since_midnight: Int } where 0 <= since_midnight < minutes_per_day
 
+pub fn whole_day() -> List<Minute> {
+  List.filled_by(minutes_per_day, since_midnight => Minute { since_midnight })
+}
+
 pub fn Minute.next(self) -> Minute {
   Minute { since_midnight: (@since_midnight + 1) % minutes_per_day }
 }

@@ -1,21 +1,25 @@
-// Judges each flourish before the wall moves, by trying it on every minute of the day.
+// Judges each flourish before the wall moves, by trying it on every minute that it may run in.
+// A flourish is given by its place in the design.
 import ./design { Design }
 import ./dial
-import ./flourish { Flourish, Move, Pose }
-import ./minute { Minute, minutes_per_day }
+import ./flourish { Move, Pose }
+import ./minute { Minute, whole_day }
 
-// The most pulses that a move can ask of one motor, and where and when it first does. There's no
-// minute if the move is the same all day.
-data Peak { pulses: Int, dial: Size, minute: Minute? }
+// The most pulses that a move can ask of one motor, and where and when it first does.
+data Peak { pulses: Int, dial: Size, minute: Minute }
 
+// No time is due if the move is the same all day.
 pub data Shortfall { line: Int, column: Int, row: Int, due: Minute?, needed: Int, possible: Int }
 
-pub type Verdict = accepted(percent_of_limit: Int) | too_long | too_fast(Shortfall)
+pub type Verdict = accepted(percent_of_limit: Int) | not_scheduled | too_long | too_fast(Shortfall)
+
+pub fn Verdict.is_rejection(self) -> Bool { self is :too_long | :too_fast(_) }
 
 pub Verdict is Shown {
   fn text(self) -> Text {
     match self {
       :accepted(percent) => "accepted, and uses up to {percent}% of a motor's steps"
+      :not_scheduled => "not scheduled"
       :too_long => "rejected: its moves add up to more than a minute"
       :too_fast(Shortfall { line, column, row, due, needed, possible }) => {
         when = if due is some(time) { " on the way to {time}" } else { "" }
@@ -47,31 +51,55 @@ pub spec fn worst_pulses(
   }
 }
 
-// Whether this many pulses are enough for every dial, in every minute of the day.
-pub spec fn is_enough(pulses: Int, design: Design, from: Pose, move: Move) -> Bool {
+// Whether this many pulses are enough for every dial, in every minute that the flourish is judged
+// on.
+pub spec fn is_enough(pulses: Int, design: Design, place: Int, from: Pose, move: Move) -> Bool {
   require from.suits(design.face), move.to.suits(design.face)
 
   every minute: Minute {
     every index in 0..design.face.grid.dials() {
-      worst_pulses(design, from, move, minute, index) <= pulses
+      if design.is_judged_during(place, minute) {
+        worst_pulses(design, from, move, minute, index) <= pulses
+      }
     }
   }
 }
 
-pub spec fn always_fits(design: Design, flourish: Flourish) -> Bool {
-  require flourish.suits(design.face)
+pub spec fn always_fits(design: Design, place: Int) -> Bool {
+  require 0 <= place < design.flourishes.size
 
+  flourish = design.flourishes[place]
   flourish.moves.sum(move => Int(move.ticks)) <= 60 * design.hardware.tick_rate
     and every done, move in flourish.moves {
-      is_enough(move.ticks / design.hardware.pulse_gap(), design, flourish.pose_after(done), move)
+      is_enough(
+        move.ticks / design.hardware.pulse_gap(),
+        design,
+        place,
+        flourish.pose_after(done),
+        move,
+      )
     }
 }
 
-pub fn judge(design: Design, flourish: Flourish) -> Verdict {
-  proved require flourish.suits(design.face)
+// Whether the design has a schedule that gives this flourish no time.
+pub spec fn is_draft(design: Design, place: Int) -> Bool {
+  every minute: Minute { not design.is_judged_during(place, minute) }
+}
 
-  claim (result is :accepted(_)) == always_fits(design, flourish)
+// Whether no flourish is rejected.
+pub spec fn passes(design: Design) -> Bool {
+  every place in 0..design.flourishes.size { is_draft(design, place) or always_fits(design, place) }
+}
 
+pub fn judge(design: Design, place: Size) -> Verdict {
+  require place < design.flourishes.size
+
+  claim (result is :not_scheduled) == is_draft(design, place)
+  claim (result is :accepted(_)) == (not is_draft(design, place) and always_fits(design, place))
+
+  flourish = design.flourishes[place]
+  minutes = judged_minutes(design, place)
+  if minutes.is_empty() { return :not_scheduled }
   if flourish.ticks() > 60 * design.hardware.tick_rate { return :too_long }
 
   var percent = 0
@@ -80,20 +108,24 @@ pub fn judge(design: Design, flourish: Flourish) -> Verdict {
       is_enough(
         flourish.moves[done].ticks / design.hardware.pulse_gap(),
         design,
+        place,
         flourish.pose_after(done),
         flourish.moves[done],
       )
     }
 
     from: Pose = if index == 0 { :old_time } else { flourish.moves[index - 1].to }
-    peak = find_peak(design, from, move)
+
+    // A move between two patterns is the same in every minute.
+    varies = not (from is :pattern(_) and move.to is :pattern(_))
+    peak = find_peak(design, from, move, if varies { minutes[..] } else { minutes[..1] })
     possible = move.ticks / design.hardware.pulse_gap()
     if peak.pulses > possible {
       return :too_fast(Shortfall {
         line: move.line,
         column: peak.dial % design.face.grid.columns + 1,
         row: peak.dial / design.face.grid.columns + 1,
-        due: peak.minute?.next(),
+        due: if varies { peak.minute.next() } else { none },
         needed: peak.pulses,
         possible,
       })
@@ -107,36 +139,42 @@ pub fn judge(design: Design, flourish: Flourish) -> Verdict {
   :accepted(percent)
 }
 
+fn judged_minutes(design: Design, place: Size) -> List<Minute> {
+  claim every minute: Minute { result.has(minute) == design.is_judged_during(place, minute) }
+
+  whole_day().filter(each => design.is_judged_during(place, each))
+}
+
 // Whether a dial does need the peak's pulses, in the minute that it names.
 spec fn Peak.is_reached(self, design: Design, from: Pose, move: Move) -> Bool {
   require from.suits(design.face), move.to.suits(design.face)
 
-  minute = @minute else Minute { since_midnight: 0 }
   @pulses == 0
     or (@dial < design.face.grid.dials()
-      and @pulses == worst_pulses(design, from, move, minute, @dial))
+      and @pulses == worst_pulses(design, from, move, @minute, @dial))
 }
 
-fn find_peak(design: Design, from: Pose, move: Move) -> Peak {
-  proved require from.suits(design.face), move.to.suits(design.face)
+fn find_peak(design: Design, from: Pose, move: Move, minutes: [Minute]) -> Peak {
+  proved require from.suits(design.face), move.to.suits(design.face), minutes.size > 0
 
-  claim is_enough(result.pulses, design, from, move)
-  claim result.is_reached(design, from, move)
+  claim every minute in minutes {
+    every index in 0..design.face.grid.dials() {
+      worst_pulses(design, from, move, minute, index) <= result.pulses
+    }
+  }
+
+  claim result.is_reached(design, from, move) and minutes.has(result.minute)
 
   hardware = design.hardware
-  varies = not (from is :pattern(_) and move.to is :pattern(_))
-  var peak = Peak { pulses: 0, dial: 0, minute: none }
-  for since_midnight in 0..(if varies { minutes_per_day } else { 1 }) {
-    invariant peak.pulses >= 0 and peak.is_reached(design, from, move)
-    invariant every minute: Minute {
+  var peak = Peak { pulses: 0, dial: 0, minute: minutes[0] }
+  for done, now in minutes {
+    invariant peak.pulses >= 0 and peak.is_reached(design, from, move) and minutes.has(peak.minute)
+    invariant every minute in minutes[..done] {
       every each in 0..design.face.grid.dials() {
-        if minute.since_midnight < since_midnight {
-          worst_pulses(design, from, move, minute, each) <= peak.pulses
-        }
+        worst_pulses(design, from, move, minute, each) <= peak.pulses
       }
     }
 
-    now = Minute { since_midnight }
     ends = design.shapes(move.to, now)
     spec earlier = peak.pulses
     for index, starts in design.shapes(from, now) {
@@ -147,18 +185,7 @@ fn find_peak(design: Design, from: Pose, move: Move) -> Peak {
 
       travel = dial.pair(starts, move.aims(ends[index]), hardware.hands, hardware.circle).longest()
       pulses = travel + max(hardware.slack[2 * index], hardware.slack[2 * index + 1])
-      if travel > 0 and pulses > peak.pulses {
-        peak = Peak { pulses, dial: index, minute: if varies { now } else { none } }
-      }
-    }
-  }
-
-  // A move between two patterns is the same in every minute.
-  prove every minute: Minute {
-    every each in 0..design.face.grid.dials() {
-      varies
-        or worst_pulses(design, from, move, minute, each)
-          == worst_pulses(design, from, move, Minute { since_midnight: 0 }, each)
+      if travel > 0 and pulses > peak.pulses { peak = Peak { pulses, dial: index, minute: now } }
     }
   }
 

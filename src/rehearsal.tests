@@ -2,7 +2,7 @@ import ./samples { at, wall_with }
 
 fn verdict_on(text: Str) -> Verdict {
   design = Design.read(text)
-  judge(design, design.flourishes[0])
+  judge(design, 0)
 }
 
 // The farthest that a hand goes between digits is 90 steps, from a 9 to a 0, and the slack is 5.
@@ -59,4 +59,35 @@ test "a rejection names the worn motor's own column and row" {
   verdict = verdict_on(two_rows + "motor 4 2 2 slack 41")
   expect "{verdict}"
     == "rejected: line 29 has time for 400 steps, but the dial in column 4, row 2 may need 401"
+}
+
+// The verdict on a flourish that lands on just these times.
+fn verdict_at(times: Str, moves: [Str]) -> Verdict {
+  verdict_on(wall_with(moves) + "flourish g\n  land 2s\nschedule\n  {times} f\n  00:00-23:59 g")
+}
+
+// The last digit goes 10 steps, except on the way to a 0.
+test "with a schedule, a flourish is judged on just the times that it lands on" {
+  expect verdict_at("12:01-12:09", ["land 0.3s"]) == :accepted(100)
+  expect verdict_at("12:01-12:09", ["land 1.9s"]) == :accepted(16)
+
+  (times, due) = each(("12:01-12:10", "12:10"), ("12:10-12:19", "12:10"), ("23:51-00:01", "00:00"))
+  expect verdict_at(times, ["land 0.3s"])
+    == :too_fast(Shortfall { line: 26, column: 5, row: 1, due: at(due), needed: 95, possible: 15 })
+}
+
+test "a flourish with a single time is still judged on its length and its patterns" {
+  expect verdict_at("12:00", ["hold 20ms", "land 59.99s"]) == :too_long
+  expect verdict_at("12:00", ["move 5s 0", "spin 7s ccw 1", "land 5s"])
+    == :too_fast(Shortfall { line: 27, column: 1, row: 1, due: none, needed: 365, possible: 350 })
+}
+
+test "a flourish whose turn never comes isn't judged" {
+  expect verdict_at("12:00 g", ["hold 60s", "land 10ms"]) == :not_scheduled
+  expect verdict_at("12:00-12:01 g", ["hold 60s", "land 10ms"]) == :too_long
+}
+
+test "without a schedule, a flourish is judged even when it isn't its turn" {
+  // The first of two never lands on a time that ends in 0.
+  expect verdict_on(wall_with(["land 0.3s"]) + "flourish g\n  land 2s") is :too_fast(_)
 }

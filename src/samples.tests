@@ -37,3 +37,45 @@ pub fn at(time: Str) -> Minute { Minute.read(time) else panic("not a time") }
 pub fn wall_with(moves: [Str]) -> Text { "{small_wall}flourish f\n  {moves.join("\n  ")}\n" }
 
 pub const lobby: Str = embed "../designs/lobby.clocks"
+
+// Another wall of five dials, whose flourishes differ widely in length and cost. It has 34 lines,
+// and no schedule.
+pub const office = """
+  steps 60
+  ticks 100
+  speed 50
+  slack 2
+  motor 5 1 2 slack 5
+  hands interchangeable
+  face HH:MM
+  shape a 0 180
+  shape b 12 186
+  shape c 24 192
+  shape d 36 198
+  shape e 48 204
+  shape f 60 210
+  shape g 72 216
+  shape h 84 222
+  shape i 96 228
+  shape j 108 234
+  shape z 0 0
+  glyphs 0 1 2 3 4 5 6 7 8 9 :
+    a b c d e f g h i j z
+  flourish plain
+    land 2s
+  flourish quick
+    land 0.2s
+  flourish wave
+    spin 10s cw 1
+    land 4s cw
+  flourish back
+    spin 20s ccw 2
+    land 4s ccw
+  flourish noon
+    move 5s 90, 270
+    spin 30s cw 3, ccw 3
+    land 5s
+
+  """
+
+pub fn schedule_of(lines: [Str]) -> Text { "schedule\n  {lines.join("\n  ")}\n" }

@@ -29,7 +29,7 @@ pub type Show {
   start: ProofOnly<List<Motor>>,
   sent: Tape,
 }
-  claim every flourish in @design.flourishes { rehearsal.always_fits(@design, flourish) }
+  claim rehearsal.passes(@design)
   // On the minute, every hand is on the exact step that spells the time.
   claim are_posed(@motors, @design.face.spell(@minute), @design.hardware)
   // All the pulses since the start really have put the hands there, and none came too fast.
@@ -64,7 +64,7 @@ spec fn is_dial_posed(motors: [Motor], index: Int, shape: Shape, hardware: Hardw
 
 // Starts with the hands spelling this minute, each having last turned clockwise.
 pub fn Show.new(design: Design, minute: Minute) -> Show {
-  claim succeeds == every flourish in design.flourishes { rehearsal.always_fits(design, flourish) }
+  claim succeeds == rehearsal.passes(design)
   claim if succeeds {
     result.design == design and result.minute == minute and result.is_at_start()
   }
@@ -79,7 +79,7 @@ pub fn Show.resume(design: Design, setup: Setup) -> Show {
     == (setup.grid == design.face.grid
       and setup.circle == design.hardware.circle
       and are_posed(setup.motors, design.face.spell(setup.minute), design.hardware)
-      and every flourish in design.flourishes { rehearsal.always_fits(design, flourish) })
+      and rehearsal.passes(design))
   claim if succeeds { result.design == design and result.minute == setup.minute }
   claim if succeeds { result.motors == setup.motors and result.is_at_start() }
 
@@ -106,13 +106,13 @@ spec fn Show.is_at_start(self) -> Bool {
 fn Show.begin(design: Design, minute: Minute, take motors: List<Motor>) -> Show {
   proved require are_posed(motors, design.face.spell(minute), design.hardware)
 
-  claim succeeds == every flourish in design.flourishes { rehearsal.always_fits(design, flourish) }
+  claim succeeds == rehearsal.passes(design)
   claim if succeeds { result.design == design and result.minute == minute }
   claim if succeeds { result.motors == motors and result.is_at_start() }
 
-  for flourish in design.flourishes {
-    verdict = rehearsal.judge(design, flourish)
-    if verdict is not :accepted(_) { fail Rejection { flourish: flourish.name, verdict } }
+  for place, flourish in design.flourishes {
+    verdict = rehearsal.judge(design, place)
+    if verdict.is_rejection() { fail Rejection { flourish: flourish.name, verdict } }
   }
 
   Show {

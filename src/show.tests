@@ -53,6 +53,7 @@ fn sample_design(
   hands: dial.Hands,
   worn_slack: u8,
   length: Str,
+  rest: Str = "",
 ) -> Design {
   lines = moves.map(move => {
     [first_way, second_way] = move.ways
@@ -60,13 +61,13 @@ fn sample_design(
   })
 
   text = wall_with([lines[0], lines[1], "land {length} {landing[0].words}, {landing[1].words}"])
-  Design.read(text.replace("interchangeable", hands.name) + "motor 5 1 2 slack {worn_slack}")
+  Design.read(text.replace("interchangeable", hands.name) + "motor 5 1 2 slack {worn_slack}{rest}")
 }
 
 // Gives each move the fewest ticks that its rehearsal accepts, so any need that it overlooked
 // shows.
 fn tighten(edit design: Design) {
-  while rehearsal.judge(design, design.flourishes[0]) is :too_fast(shortfall) {
+  while rehearsal.judge(design, 0) is :too_fast(shortfall) {
     for edit move in design.flourishes[0].moves {
       if move.line == shortfall.line {
         move.ticks = i32(shortfall.needed * design.hardware.pulse_gap())
@@ -85,6 +86,20 @@ test "any accepted flourish lands exactly on the minute" (
   var design = sample_design(moves, landing, hands, worn_slack, "10ms")
   tighten(edit design)
   expect_time_every_minute(Show(design, start), 3)
+}
+
+test "a flourish that only just fits its own times lands exactly, and so do its neighbors" (
+  moves: [SampleMove; 2],
+  landing: [SampleWay; 2],
+  hands: dial.Hands,
+  worn_slack: u8,
+  start: Minute,
+) {
+  rest_of_design = "\nflourish g\n  land 30s ccw\n"
+    + "schedule\n  {start.plus(2)}-{start.plus(4)} every 2 f\n  00:00-23:59 g"
+  var design = sample_design(moves, landing, hands, worn_slack, "10ms", rest_of_design)
+  tighten(edit design)
+  expect_time_every_minute(Show(design, start), 5)
 }
 
 // Returns each motor's pulses in each third of a minute, counting counterclockwise ones as

@@ -3,7 +3,13 @@ part of show
 // The rehearsal starts each hand on its own angle, but its verdict also holds if they've traded.
 proof fn rehearsal_covers(design: Design, minute: Minute, from: Pose, move: Move, motors: [Motor]) {
   require from.suits(design.face), move.to.suits(design.face)
-  require rehearsal.is_enough(move.ticks / design.hardware.pulse_gap(), design, from, move)
+  require rehearsal.is_enough(
+    move.ticks / design.hardware.pulse_gap(),
+    design,
+    design.turn_during(minute),
+    from,
+    move,
+  )
   require are_posed(motors, design.shapes(from, minute), design.hardware)
 
   claim every index in 0..design.face.grid.dials() {

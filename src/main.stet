@@ -7,8 +7,9 @@ import ./camera { Camera, FrameRate }
 import ./design { Design }
 import ./frame
 import ./live
-import ./minute { Minute }
+import ./minute { Minute, minutes_per_day }
 import ./outline { Mistake }
+import ./plan
 import ./rehearsal
 import ./show { Mismatch, Rejection, Show }
 import ./stream
@@ -19,6 +20,7 @@ import ./wall { Setup, Wall }
 type Command =
   | check(design: cli.File)            // say whether each flourish always arrives by the minute
   | steps(design: cli.File, Steps)     // write the stream of pulses for the motors
+  | plan(design: cli.File, Plan)       // list each minute's flourish, and what it costs the motors
   | frames(stream: cli.File?, Frames)  // run a step stream, or standard input, on a simulated wall
   | play(design: cli.File, Play)       // show the wall in the terminal, until Ctrl-C
 
@@ -27,6 +29,12 @@ data Steps {
   after: cli.File?,   // or an earlier stream, to start exactly where it ends
   minutes: Size = 1,  // how long the stream lasts
   out: cli.File?,     // where to write it, if not to standard output
+} where (from is none) != (after is none), "give either --from or --after"
+
+data Plan {
+  from: Minute?,                          // the time that the wall shows at the start
+  after: cli.File?,                       // or an earlier stream, to start exactly where it ends
+  minutes: PlanLength = minutes_per_day,  // how long the plan lasts
 } where (from is none) != (after is none), "give either --from or --after"
 
 data Frames {
@@ -39,10 +47,12 @@ data Play {
   from: Minute?,  // start at this time, and not the local time
 }
 
+type PlanLength = Size where it >= 1
 type Offset = Duration where it >= 0s, "can't be negative"
 
 Command is cli.Cli
 Steps is cli.Cli { from as "--from HH:MM", out as "-o --out" }
+Plan is cli.Cli { from as "--from HH:MM" }
 Frames is cli.Cli { format as "--format" }
 Play is cli.Cli { from as "--from HH:MM" }
 
@@ -74,7 +84,7 @@ fn write_steps(file: Path, options: Steps) {
     fail Refusal { message: "a step stream is binary, so pipe it or name a file with --out" }
   }
 
-  var show = start_show(read_design(file), options)
+  var show = start_show(read_design(file), options.from, options.after)
   io.save_or_print(out, add => {
     var writer = stream.Writer.start(show.setup(), add)
     for _ in 0..options.minutes { show.run_minute(burst => writer.write(burst, add)) }
@@ -82,9 +92,14 @@ fn write_steps(file: Path, options: Steps) {
   })
 }
 
-fn start_show(design: Design, options: Steps) -> Show {
-  if options.after is some(earlier) { return Show.resume(design, end_of_stream(earlier.path())) }
-  Show(design, options.from else panic("there's a --from if there's no --after"))
+fn write_plan(file: Path, options: Plan) {
+  show = start_show(read_design(file), options.from, options.after)
+  io.with_stdout(add => plan.write(show, options.minutes, add))
+}
+
+fn start_show(design: Design, from: Minute?, after: cli.File?) -> Show {
+  if after is some(earlier) { return Show.resume(design, end_of_stream(earlier.path())) }
+  Show(design, from else panic("there's a --from if there's no --after"))
 }
 
 fn end_of_stream(file: Path) -> Setup {
@@ -144,6 +159,7 @@ fn run(command: Command) -> u8 {
   match command {
     :check(file) => return check(file.path())
     :steps(file, options) => write_steps(file.path(), options)
+    :plan(file, options) => write_plan(file.path(), options)
     :frames(file, options) => write_frames(file?.path(), options)
     :play(file, options) => live.play(read_design(file.path()), options.from)
   }

@@ -21,6 +21,9 @@ pub table Mismatch | message: Str {
   face             | "the earlier stream doesn't end on this design's digits"
 }
 
+// What a minute asks of the wall: the pulses for each motor, and the ticks before its flourish.
+pub data Cost { flourish: Text, pulses: List<Int>, rest: Int }
+
 // The fields are private, so there's no Show of a design that hasn't passed its rehearsal.
 pub type Show {
   design: Design,
@@ -199,6 +202,21 @@ pub fn Show.skip_minute(edit self) {
   claim terminates
 
   @run_minute(_ => {})
+}
+
+// Goes on a minute just as `run_minute` does, but counts the pulses without spreading them over its
+// ticks, which is nearly all of the work.
+pub fn Show.count_minute(edit self) -> Cost {
+  flourish = @design.flourishes[@design.turn_during(@minute)]
+  var motors = copy @motors, pulses = List.filled(@motors.size, 0)
+  for move in flourish.moves {
+    for i, count in turn_motors(@design, @minute, move, edit motors) { pulses[i] += count }
+  }
+
+  // Nothing was sent, so the record of what has been starts again from here.
+  (@start, @sent) = (proof_only(motors), proof_only(motors.map(_ => Track())))
+  (@motors, @minute) = (motors, @minute.next())
+  Cost { flourish: flourish.name, pulses, rest: 60 * @design.hardware.tick_rate - flourish.ticks() }
 }
 
 // Whether the move has time for both of a dial's hands, from where they really are.

@@ -182,6 +182,25 @@ test "each motor gets the pulses that a model works out from the designer's numb
   }
 }
 
+test "counting a minute gives each motor's pulses, and leaves the show as running it would" (
+  moves: [SampleMove; 2],
+  landing: [SampleWay; 2],
+  hands: dial.Hands,
+  worn_slack: u8,
+  start: Minute,
+) {
+  rest_of_design = "\nflourish g\n  land 15s cw\nschedule\n  00:00-23:59 f f g"
+  var running = Show(sample_design(moves, landing, hands, worn_slack, "20s", rest_of_design), start)
+  var counting = copy running
+  for _ in 0..3 {
+    thirds = pulses_by_third(edit running)
+    cost = counting.count_minute()
+    expect cost.pulses == List.filled_by(10, motor => thirds.sum(sent => sent[motor].abs()))
+    expect cost.rest == if cost.flourish == "f" { 0 } else { 4500 }
+    expect counting.setup() == running.setup()
+  }
+}
+
 test "the wall shows the pattern that the designer wrote" {
   var show = Show(Design.read(wall_with(["move 20s 100 + 10 x, 200", "land 40s"])), at("12:00"))
   var wall = Wall(show.setup()), shown = List<u16>()

@@ -42,6 +42,7 @@ if [ -w /dev/full ]; then
   expect_full_disk steps "$lobby" --from 12:00
   expect_full_disk frames minute
   expect_full_disk check "$lobby"
+  expect_full_disk plan "$lobby" --from 12:00
 fi
 
 expect_exit 0 "$PROGRAM" --help

@@ -1,0 +1,32 @@
+// What a run of the show costs the motors.
+import ./show { Show }
+
+// Writes a line for each of the show's next minutes, and then three that sum them up.
+pub fn write<E>(take show: Show, minutes: Size, add: fn([u8]) fails E) {
+  require minutes > 0
+
+  setup = show.setup()
+  var pulses = List.filled(setup.motors.size, 0), rest = 0
+  for _ in 0..minutes {
+    cost = show.count_minute()
+    add("{show.minute} {cost.flourish} {cost.pulses.sum()}\n")
+    for motor, count in cost.pulses { pulses[motor] += count }
+    rest += cost.rest
+  }
+
+  motor = busiest(pulses)
+  (column, row) = (motor / 2 % setup.grid.columns + 1, motor / 2 / setup.grid.columns + 1)
+  add("total {pulses.sum()}\n")
+  add("busiest {column} {row} {motor % 2 + 1} {pulses[motor]}\n")
+  add("resting {100 * rest / (minutes * 60 * setup.tick_rate)}%\n")
+}
+
+// Motors are numbered by row, then column, then hand, so a tie goes to the lowest number.
+fn busiest(pulses: [Int]) -> Size {
+  require pulses.size > 0
+
+  claim result < pulses.size and every count in pulses { count <= pulses[result] }
+  claim every earlier in 0..result { pulses[earlier] < pulses[result] }
+
+  pulses.find_max_by(count => count) else panic("there's at least one motor")
+}

@@ -47,7 +47,7 @@ data Play {
   from: Minute?,  // start at this time, and not the local time
 }
 
-type PlanLength = Size where it >= 1
+type PlanLength = Int where it >= 1
 type Offset = Duration where it >= 0s, "can't be negative"
 
 Command is cli.Cli

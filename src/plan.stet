@@ -2,7 +2,7 @@
 import ./show { Show }
 
 // Writes a line for each of the show's next minutes, and then three that sum them up.
-pub fn write<E>(take show: Show, minutes: Size, add: fn([u8]) fails E) {
+pub fn write<E>(take show: Show, minutes: Int, add: fn([u8]) fails E) {
   require minutes > 0
 
   setup = show.setup()

@@ -333,6 +333,26 @@ test "a design with no schedule may go on from a stream that had one" with scena
   })
 }
 
+test "under a schedule, streams and plans are the same wherever a run is split" with scenarios {
+  split = each(1..=5)
+  with_designs(() => {
+    write_file(
+      "night",
+      office + schedule_of(["00:00 noon", "23:57-00:05 wave back plain", "00:00-23:59 plain"]),
+    )
+    expect run_command("steps night --from 23:56 --minutes 6 -o whole") == CommandResult {}
+    expect run_command("steps night --from 23:56 --minutes {split} -o first") == CommandResult {}
+    expect run_command("steps night --after first --minutes {6 - split} -o rest")
+      == CommandResult {}
+
+    frames = run_command("frames whole --fps 1").stdout
+    expect run_command("frames rest --fps 1").stdout.lines() == frames.lines()[60 * split..]
+    plan = run_command("plan night --from 23:56 --minutes 6").stdout
+    expect run_command("plan night --after first").stdout.lines()[..6 - split]
+      == plan.lines()[split..6]
+  })
+}
+
 test "a plan lasts a day unless it's given a length, which is a minute at least" with scenarios {
   with_designs(() => {
     day = run_command("plan small --from 12:00").stdout

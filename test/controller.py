@@ -1,6 +1,7 @@
 #!/usr/bin/env python3
 """Plays the part of the lobby's hardware: reads a real step stream by its documented format, one
-pulse at a time, and compares the hands with the digits that the design draws."""
+pulse at a time, and compares the hands with the digits that the design draws, and the pulses with
+a plan."""
 import os
 import struct
 import subprocess
@@ -83,3 +84,45 @@ assert day.wait() == 0 and len(minutes) == 1441
 for minute, frame in enumerate(minutes):
     time, positions = f"{minute // 60 % 24:02}:{minute % 60:02}", [*map(int, frame.split()[1:])]
     assert [sorted(positions[i : i + 2]) for i in range(0, 156, 2)] == drawn_dials(time), time
+
+
+def plan_of(stream, turns):
+    """Works out a plan from a stream's own pulses, given each minute's time and flourish."""
+    now, by_minute, by_motor, resting = 0, [0] * len(turns), [0] * 156, 0
+    for ticks, rows in records(stream, 14 + 5 * 156, 20):
+        # No flourish of the lobby's begins with a hold, so a minute's first record is its rest.
+        resting += ticks if now % 60_000 == 0 else 0
+        for motor in range(156):
+            pulses = sum(row >> motor & 1 for row in rows[1:])
+            by_minute[now // 60_000] += pulses
+            by_motor[motor] += pulses
+        now += ticks
+
+    busiest = by_motor.index(max(by_motor))
+    row, column = divmod(busiest // 2, 13)
+    return [f"{turn} {pulses}" for turn, pulses in zip(turns, by_minute)] + [
+        f"total {sum(by_motor)}",
+        f"busiest {column + 1} {row + 1} {busiest % 2 + 1} {by_motor[busiest]}",
+        f"resting {100 * resting // now}%",
+    ]
+
+
+# This is the schedule that README.md shows for the lobby.
+SCHEDULE = """
+flourish plain
+  land 3s
+
+schedule
+  12:00 lattice
+  08:00-18:00 every 5 wave spiral bloom
+  00:00-23:59 plain
+"""
+Path("scheduled").write_text(DESIGN.read_text("utf-8") + SCHEDULE, "utf-8")
+for start, turns in [
+    (["--from", "11:54"], ["11:55 bloom", "11:56 plain", "11:57 plain", "11:58 plain"]),
+    (["--after", "earlier"], ["11:59 plain", "12:00 lattice", "12:01 plain"]),
+]:
+    arguments = ["scheduled", *start, "--minutes", str(len(turns))]
+    stream = clocks("steps", *arguments)
+    assert clocks("plan", *arguments).decode().splitlines() == plan_of(stream, turns), start
+    Path("earlier").write_bytes(stream)

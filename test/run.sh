@@ -57,3 +57,14 @@ printf 'flourish blur\n  land 60s ccw 58\n' >> largest
 expect_exit 0 "$PROGRAM" steps largest --from 19:59 --out stream
 expect_exit 0 "$PROGRAM" frames stream --at 60s
 diff expected out
+
+# The longest schedule has a line for each time. A day of it has more pulses than 32 bits hold.
+echo schedule >> largest
+for hour in $(seq 0 23); do
+  seq -f "  $hour:%02g blur" 0 59 >> largest
+done
+expect_exit 0 "$PROGRAM" plan largest --from 19:59
+expect_text out 'resting 0%'
+total=$(awk '/ blur / { sum += $3 } END { printf "%.0f", sum }' out)
+[ "$total" -gt 4294967296 ]
+expect_text out "total $total"

@@ -5,6 +5,10 @@ pub const minutes_per_day = 24 * 60
 pub data Minute { since_midnight: Int } where 0 <= since_midnight < minutes_per_day
 
 pub fn whole_day() -> List<Minute> {
+  claim every minute: Minute { result.has(minute) } by {
+    prove result[minute.since_midnight] == minute
+  }
+
   List.filled_by(minutes_per_day, since_midnight => Minute { since_midnight })
 }
 

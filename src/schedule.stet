@@ -15,11 +15,18 @@ spec fn Entry.has(self, time: Minute) -> Bool {
   is_in_range and @first.until(time) % @interval == 0
 }
 
+// Whether none of the first `lines` lines has this time.
+spec fn is_free(entries: [Entry], lines: Int, time: Minute) -> Bool {
+  require 0 <= lines <= entries.size
+
+  every n in 0..lines { not entries[n].has(time) }
+}
+
 // Whether line `n` is the first that has this time.
 spec fn wins(entries: [Entry], n: Int, time: Minute) -> Bool {
   require 0 <= n < entries.size
 
-  entries[n].has(time) and every earlier in 0..n { not entries[earlier].has(time) }
+  entries[n].has(time) and is_free(entries, n, time)
 }
 
 // How many times line `n` wins in this many minutes from its range's start.
@@ -63,15 +70,24 @@ fn Schedule.new(entries: [Entry]) -> Schedule {
   }
 
   var day = List<Size?>.filled(minutes_per_day, none)
-  for entry in entries {
-    if entry.take_free_times(edit day) == 0 {
+  for n, entry in entries {
+    invariant is_shared_out(day, entries, n)
+    invariant every done in 0..n {
+      any time: Minute { wins(entries, done, time) }
+    }
+
+    if take_free_times(entries, n, edit day) == 0 {
       fail Mistake { line: entry.line, message: "earlier lines take all of this line's times" }
     }
   }
 
   var turns = List<Size>()
   for since_midnight, turn in day {
+    invariant turns.size == since_midnight
+      and every done in 0..since_midnight { day[done] == turns[done] }
+
     time = Minute { since_midnight }
+    prove (turn is none) == is_free(entries, entries.size, time)
     turns.push(turn
       else fail Mistake { line: none, message: "the schedule has no line for {time}" })
   }
@@ -79,13 +95,50 @@ fn Schedule.new(entries: [Entry]) -> Schedule {
   Schedule { turns }
 }
 
-// Gives the line's flourishes those of its times that are still free, and returns how many it won.
-fn Entry.take_free_times(self, edit day: [Size?]) -> Size {
+// Whether the day has the flourishes that the first `done` lines give it, and no others.
+spec fn is_shared_out(day: [Size?], entries: [Entry], done: Int) -> Bool {
+  require 0 <= done <= entries.size
+
+  day.size == minutes_per_day
+    and (every time: Minute {
+      (day[time.since_midnight] is none) == is_free(entries, done, time)
+    })
+    and every n in 0..done {
+      every time: Minute {
+        if wins(entries, n, time) {
+          day[time.since_midnight] is some(turn) and turn == turn_at(entries, n, time)
+        }
+      }
+    }
+}
+
+// Gives line `n` those of its times that are still free, and returns how many it won.
+fn take_free_times(entries: [Entry], n: Size, edit day: [Size?]) -> Size {
+  proved require n < entries.size, is_shared_out(day, entries, n)
+
+  claim is_shared_out(day, entries, n + 1)
+  claim (result > 0) == any time: Minute { wins(entries, n, time) }
+
+  entry = entries[n]
   var won: Size = 0
-  for offset in 0..@first.until(@last) + 1 {
-    time = @first.plus(offset)
-    if offset % @interval == 0 and day[time.since_midnight] is none {
-      day[time.since_midnight] = @turns[won % @turns.size]
+  for offset in 0..entry.first.until(entry.last) + 1 {
+    invariant won == wins_within(entries, n, offset)
+    invariant (won > 0)
+      == any time: Minute { wins(entries, n, time) and entry.first.until(time) < offset }
+    invariant every time: Minute {
+      if wins(entries, n, time) and entry.first.until(time) < offset {
+        day[time.since_midnight] is some(turn) and turn == turn_at(entries, n, time)
+      } else {
+        day[time.since_midnight] == (old day)[time.since_midnight]
+      }
+    }
+
+    now = entry.first.plus(offset)
+    prove entry.first.until(now) == offset
+    prove wins(entries, n, now)
+      == (offset % entry.interval == 0 and day[now.since_midnight] is none)
+    if offset % entry.interval == 0 and day[now.since_midnight] is none {
+      day[now.since_midnight] = entry.turns[won % entry.turns.size]
       won += 1
     }
   }

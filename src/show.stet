@@ -209,7 +209,14 @@ pub fn Show.skip_minute(edit self) {
 pub fn Show.count_minute(edit self) -> Cost {
   flourish = @design.flourishes[@design.turn_during(@minute)]
   var motors = copy @motors, pulses = List.filled(@motors.size, 0)
-  for move in flourish.moves {
+  for done, move in flourish.moves {
+    invariant are_posed(
+      motors,
+      @design.shapes(flourish.pose_after(done), @minute),
+      @design.hardware,
+    )
+
+    proof rehearsal_covers(@design, @minute, flourish.pose_after(done), move, motors)
     for i, count in turn_motors(@design, @minute, move, edit motors) { pulses[i] += count }
   }
 

@@ -25,6 +25,7 @@ pub fn Design.read(text: Str) -> Design {
 // Returns the place of the flourish that runs during this minute, and so lands on the next.
 pub fn Design.turn_during(self, minute: Minute) -> Size {
   claim result < @flourishes.size
+  claim if @schedule is some(day) { result == day.landing_on(minute.plus(1)) }
 
   match @schedule {
     some(day) => day.landing_on(minute.next())

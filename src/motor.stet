@@ -22,6 +22,7 @@ pub fn Motor.turn(edit self, travel: Travel, circle: Circle) -> Size {
   // A flourish is judged by this bound.
   claim result <= travel.abs() + @slack
   claim is_turn(old self, self, travel, result, circle)
+  claim self == (old self).turned(travel, circle) and result == (old self).pulses_for(travel)
 
   if travel == 0 { return 0 }
 
@@ -30,6 +31,20 @@ pub fn Motor.turn(edit self, travel: Travel, circle: Circle) -> Size {
   @direction = direction
   @position = u16((@position + travel).floor_mod(circle))
   take_up + travel.abs()
+}
+
+pub spec fn Motor.turned(self, travel: Int, circle: Circle) -> Motor {
+  opaque
+  if travel == 0 { return self }
+
+  direction: Direction = if travel > 0 { :clockwise } else { :counterclockwise }
+  Motor { ..self, position: u16(dial.ends_at(@position, travel, circle)), direction }
+}
+
+pub spec fn Motor.pulses_for(self, travel: Int) -> Int {
+  opaque
+  reverses = if @direction is :clockwise { travel < 0 } else { travel > 0 }
+  travel.abs() + (if reverses { Int(@slack) } else { 0 })
 }
 
 // Whether this many pulses, through the gear, take a motor's hand by exactly `travel`, and leave it

@@ -150,6 +150,46 @@ pub fn Show.setup(self) -> Setup {
   }
 }
 
+// How some moves leave the motors, and how many pulses each gets.
+spec data Outcome { motors: List<Motor>, pulses: List<Int> }
+
+spec fn outcome_of(design: Design, minute: Minute, moves: [Move], motors: [Motor]) -> Outcome {
+  claim result.motors.size == motors.size and result.pulses.size == motors.size
+
+  move = moves.last() else return Outcome { motors, pulses: motors.map(_ => 0) }
+  before = outcome_of(design, minute, moves[..moves.size - 1], motors)
+  step = outcome_of_move(design, minute, move, before.motors)
+  Outcome {
+    motors: step.motors,
+    pulses: range_list(0, motors.size).map(i => before.pulses[i] + step.pulses[i]),
+  }
+}
+
+// A move that can't run does nothing, but no Show has one.
+spec fn outcome_of_move(design: Design, minute: Minute, move: Move, motors: [Motor]) -> Outcome {
+  opaque
+
+  claim result.motors.size == motors.size and result.pulses.size == motors.size
+
+  if not can_run(design, minute, move, motors) {
+    return Outcome { motors, pulses: motors.map(_ => 0) }
+  }
+
+  all = range_list(0, motors.size)
+  Outcome {
+    motors: all.map(
+      i => motors[i].turned(travel_of(design, minute, move, motors, i), design.hardware.circle)
+    ),
+    pulses: all.map(i => motors[i].pulses_for(travel_of(design, minute, move, motors, i))),
+  }
+}
+
+// The outcome of the flourish that the design gives the coming minute. `run_minute` and
+// `count_minute` both claim it, which is why a plan agrees with the stream.
+spec fn Show.outcome(self) -> Outcome {
+  outcome_of(@design, @minute, @design.flourishes[@design.turn_during(@minute)].moves, @motors)
+}
+
 // Runs one minute. The wall rests until its flourish has just enough time left to finish.
 pub fn Show.run_minute<E>(edit self, emit: fn(Burst) fails E) {
   claim @design == old @design
@@ -160,6 +200,11 @@ pub fn Show.run_minute<E>(edit self, emit: fn(Burst) fails E) {
   claim @start == old @start
   claim if succeeds {
     tape.has_grown(old @sent, @sent, 60 * @design.hardware.tick_rate)
+  }
+
+  claim if succeeds {
+    @motors == (old self).outcome().motors
+      and tape.has_gained(old @sent, @sent, (old self).outcome().pulses)
   }
 
   // If `emit` fails, the show stays on its minute, since no flourish was judged from anywhere else.
@@ -186,6 +231,13 @@ pub fn Show.run_minute<E>(edit self, emit: fn(Burst) fails E) {
       rest + flourish.moves[..done].sum(each => Int(each.ticks)),
     )
 
+    invariant motors == outcome_of(@design, @minute, flourish.moves[..done], @motors).motors
+    invariant tape.has_gained(
+      @sent,
+      sent,
+      outcome_of(@design, @minute, flourish.moves[..done], @motors).pulses,
+    )
+
     spec (motors_before, sent_before) = (motors, sent)
     proof rehearsal_covers(@design, @minute, flourish.pose_after(done), move, motors)
     run_move(@design, @minute, move, edit motors, edit sent, emit)
@@ -207,6 +259,12 @@ pub fn Show.skip_minute(edit self) {
 // Goes on a minute just as `run_minute` does, but counts the pulses without spreading them over its
 // ticks, which is nearly all of the work.
 pub fn Show.count_minute(edit self) -> Cost {
+  spec due = (old @design).flourishes[(old @design).turn_during(old @minute)]
+
+  claim @design == old @design and @minute == (old @minute).plus(1)
+  claim @motors == (old self).outcome().motors and result.pulses == (old self).outcome().pulses
+  claim result.flourish == due.name and result.rest + due.ticks() == 60 * @design.hardware.tick_rate
+
   flourish = @design.flourishes[@design.turn_during(@minute)]
   var motors = copy @motors, pulses = List.filled(@motors.size, 0)
   for done, move in flourish.moves {
@@ -215,6 +273,8 @@ pub fn Show.count_minute(edit self) -> Cost {
       @design.shapes(flourish.pose_after(done), @minute),
       @design.hardware,
     )
+    invariant Outcome { motors, pulses }
+      == outcome_of(@design, @minute, flourish.moves[..done], @motors)
 
     proof rehearsal_covers(@design, @minute, flourish.pose_after(done), move, motors)
     for i, count in turn_motors(@design, @minute, move, edit motors) { pulses[i] += count }
@@ -275,6 +335,7 @@ fn turn_motors(design: Design, minute: Minute, move: Move, edit motors: [Motor])
     )
   }
 
+  claim Outcome { motors, pulses: result } == outcome_of_move(design, minute, move, old motors)
   claim never panics
 
   circle = design.hardware.circle
@@ -312,6 +373,11 @@ fn run_move<E>(
     all_follow(motors, old motors, tape.since(old sent, sent), design.hardware)
   }
 
+  claim motors == outcome_of_move(design, minute, move, old motors).motors
+  claim if succeeds {
+    tape.has_gained(old sent, sent, outcome_of_move(design, minute, move, old motors).pulses)
+  }
+
   // Each hand goes exactly as far as its pairing says, and all that move arrive on the last tick.
   claim if succeeds {
     every i, before in old motors {
@@ -328,6 +394,12 @@ fn run_move<E>(
   }
 
   send_pulses(pulses, motors, move.ticks, edit sent, emit)
+  prove every i, count in pulses {
+    track.pulse_count(sent[i]) == track.pulse_count((old sent)[i]) + count
+  } by {
+    track.count_spread((old sent)[i], count, motors[i].direction, move.ticks)
+  }
+
   prove every i, count in pulses {
     added = tape.since(old sent, sent)[i]
     (old motors)[i].arrives_by(added, travel_of(design, minute, move, old motors, i))

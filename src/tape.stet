@@ -47,6 +47,13 @@ pub spec fn since(earlier: [Track], sent: [Track]) -> [Track] {
   range_list(0, sent.size).map(motor => sent[motor][earlier[motor].size..])
 }
 
+// Whether each motor has been sent just this many more pulses.
+pub spec fn has_gained(earlier: [Track], sent: [Track], pulses: [Int]) -> Bool {
+  sent.size == earlier.size and pulses.size == sent.size and every motor, count in pulses {
+    track.pulse_count(sent[motor]) == track.pulse_count(earlier[motor]) + count
+  }
+}
+
 // Every burst has to leave through here, or the claims won't see it.
 pub fn send<E>(burst: Burst, edit sent: Tape, emit: fn(Burst) fails E) {
   claim sent.size == (old sent).size

@@ -25,6 +25,8 @@ pub spec fn drive(lead: Int, slack: Int, track: Track) -> Progress {
   }
 }
 
+pub spec fn pulse_count(track: Track) -> Int { track.count(pulse => pulse is not none) }
+
 pub spec fn is_idle(track: Track) -> Bool {
   every pulse in track { pulse is none }
 }

@@ -76,3 +76,26 @@ pub proof fn spread_keeps_gap(pulses: Int, direction: Direction, ticks: Ticks, g
     stepper.pulses_are_apart(earlier, tick, pulses, ticks, gap)
   }
 }
+
+proof fn count_partway(pulses: Int, direction: Direction, ticks: Ticks, done: Int) {
+  require 0 <= pulses <= ticks, 0 <= done <= ticks
+  decreases done
+
+  claim pulse_count(spread(pulses, direction, ticks)[..done]) == done * pulses / ticks
+
+  if done > 0 {
+    count_partway(pulses, direction, ticks, done - 1)
+    prove done * pulses / ticks
+      == (done - 1) * pulses / ticks
+        + (if stepper.gets_pulse(done - 1, pulses, ticks) { 1 } else { 0 })
+  }
+}
+
+// Spreading a motor's pulses over a move neither loses nor adds any.
+pub proof fn count_spread(earlier: Track, pulses: Int, direction: Direction, ticks: Ticks) {
+  require 0 <= pulses <= ticks
+
+  claim pulse_count(earlier + spread(pulses, direction, ticks)) == pulse_count(earlier) + pulses
+
+  count_partway(pulses, direction, ticks, ticks)
+}

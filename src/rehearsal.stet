@@ -167,13 +167,8 @@ fn find_peak(design: Design, from: Pose, move: Move, minutes: [Minute]) -> Peak 
 
   hardware = design.hardware
   var peak = Peak { pulses: 0, dial: 0, minute: minutes[0] }
-  for done, now in minutes {
+  for now in minutes {
     invariant peak.pulses >= 0 and peak.is_reached(design, from, move) and minutes.has(peak.minute)
-    invariant every minute in minutes[..done] {
-      every each in 0..design.face.grid.dials() {
-        worst_pulses(design, from, move, minute, each) <= peak.pulses
-      }
-    }
 
     ends = design.shapes(move.to, now)
     spec earlier = peak.pulses

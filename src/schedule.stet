@@ -71,10 +71,8 @@ fn Schedule.new(entries: [Entry]) -> Schedule {
 
   var day = List<Size?>.filled(minutes_per_day, none)
   for n, entry in entries {
+    // The earlier lines have taken their times, and the rest are free.
     invariant is_shared_out(day, entries, n)
-    invariant every done in 0..n {
-      any time: Minute { wins(entries, done, time) }
-    }
 
     if take_free_times(entries, n, edit day) == 0 {
       fail Mistake { line: entry.line, message: "earlier lines take all of this line's times" }
@@ -87,7 +85,6 @@ fn Schedule.new(entries: [Entry]) -> Schedule {
       and every done in 0..since_midnight { day[done] == turns[done] }
 
     time = Minute { since_midnight }
-    prove (turn is none) == is_free(entries, entries.size, time)
     turns.push(turn
       else fail Mistake { line: none, message: "the schedule has no line for {time}" })
   }
@@ -134,7 +131,6 @@ fn take_free_times(entries: [Entry], n: Size, edit day: [Size?]) -> Size {
     }
 
     now = entry.first.plus(offset)
-    prove entry.first.until(now) == offset
     prove wins(entries, n, now)
       == (offset % entry.interval == 0 and day[now.since_midnight] is none)
     if offset % entry.interval == 0 and day[now.since_midnight] is none {

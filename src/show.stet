@@ -273,6 +273,8 @@ pub fn Show.count_minute(edit self) -> Cost {
       @design.shapes(flourish.pose_after(done), @minute),
       @design.hardware,
     )
+
+    // `run_minute` has the same motors after each move, and has sent these pulses.
     invariant Outcome { motors, pulses }
       == outcome_of(@design, @minute, flourish.moves[..done], @motors)
 

@@ -154,6 +154,7 @@ fn run_banks(
 
   stride = row_size(pulses.size)
   for i in 0..banks.size {
+    // The banks before this one have run these ticks.
     invariant every j in 0..i { banks[j].is_at(done + count, ticks) }
 
     // A bank leaves the words of the banks before it alone.

@@ -19,6 +19,8 @@ proof fn rehearsal_covers(design: Design, minute: Minute, from: Pose, move: Move
     aims = move.aims(design.shapes(move.to, minute)[index])
     prove rehearsal.worst_pulses(design, from, move, minute, index)
       <= move.ticks / design.hardware.pulse_gap()
+
+    // Trading places leaves the longer journey as it was.
     dial.longest_ignores_order(start[0], start[1], aims, design.hardware.circle)
   }
 }

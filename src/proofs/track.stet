@@ -73,6 +73,7 @@ pub proof fn spread_keeps_gap(pulses: Int, direction: Direction, ticks: Ticks, g
       }
     }
   } by {
+    // An accumulator takes at least the gap to fill again.
     stepper.pulses_are_apart(earlier, tick, pulses, ticks, gap)
   }
 }

@@ -5,6 +5,7 @@ A simulated wall of two-handed dials, whose hands swirl through patterns and the
 
     tmp/clocks play designs/lobby.clocks     # watch it in an 80-column terminal, until Ctrl-C
     tmp/clocks check designs/lobby.clocks    # accept or reject each flourish
+    tmp/clocks plan designs/lobby.clocks --from 00:00    # what a day costs the motors
 
     tmp/clocks steps designs/lobby.clocks --from 09:59 --minutes 2 --out tmp/first.steps
     tmp/clocks steps designs/lobby.clocks --after tmp/first.steps --out tmp/next.steps
@@ -32,6 +33,7 @@ Start from [designs/lobby.clocks](designs/lobby.clocks). Angles are degrees cloc
 | `glyphs 0 1 2` | Glyphs that are drawn side by side with shapes, on indented lines below |
 | `face HH:MM` | The glyphs across the wall, which give it its size. H and M are the time's digits |
 | `flourish wave` | A flourish, with its moves on indented lines below |
+| `schedule` | Which flourish lands on each time, on indented lines below. Without one, they take turns |
 
 | Move | Meaning |
 |-|-|
@@ -42,12 +44,48 @@ Start from [designs/lobby.clocks](designs/lobby.clocks). Angles are degrees cloc
 
 A comma separates the two hands, and without one they both do the same. In a `move` or a `land`, a hand goes the nearest way unless it's given `cw` or `ccw`, which may be followed by a number of extra turns. A move's angle is a sum of numbers and of multiples of `x`, `y` (upward), `radius` and `bearing`, with spaces between the words. Those say where a dial is from the middle of the wall, in dials or, for `bearing`, in degrees.
 
+## A schedule
+Added to the lobby's design, this gives quiet nights, a flourish every five minutes by day, and a special one at noon.
+
+    flourish plain
+      land 3s
+
+    schedule
+      12:00 lattice
+      08:00-18:00 every 5 wave spiral bloom
+      00:00-23:59 plain
+
+- A line has a time or a range, optionally `every N`, and then one or more flourish names, which may repeat. Times are those that a flourish lands on, so `lattice` runs during 11:59.
+- A range includes both ends and may cross midnight. `every N`, from 1 to 1440, keeps its first time and each Nth after it.
+- Each time goes to the first line that has it. A line's names take turns over the times that it wins, beginning with the first name at the range's start, alike every day.
+- Every time needs a line, and every line has to win a time. No two flourishes may share a name, and none may be named `every`.
+- A flourish is judged only on the times that it lands on. `check` calls one that has none `not scheduled`, and it stops nothing, so drafts can stay in the design.
+
+`steps` and `play` follow the schedule, and `--after` may go on with another one, or none.
+
+## A plan
+`plan` takes `--from` or `--after` as `steps` does, and covers a day unless it's given `--minutes`. With the schedule above, `--from 11:58 --minutes 3` prints:
+
+    11:59 plain 1096
+    12:00 lattice 281546
+    12:01 plain 3084
+    total 285726
+    busiest 12 5 2 2708
+    resting 78%
+
+A minute's line has the time that it lands on, its flourish, and the pulses of all the motors, including those that take up slack. `busiest` has the column, row, hand and pulses of the motor with the most, and a tie goes to the top row, then the left column, then hand 1. `resting` is the share of the time outside flourishes, rounded down, and a `hold` is inside its flourish.
+
+That schedule takes the lobby's day from 408 million pulses to 37 million, and from 43% resting to 90%.
+
 ## What's proved
 These hold for every design and however long the wall runs. They're claims on the code that makes the real stream.
 
 | Rule | Claims on |
 |-|-|
-| A flourish is accepted exactly when it lasts a minute at most, and in all 1,440 minutes each move has time for every moving dial's longer travel plus its larger slack. No show starts unless all its flourishes are accepted. | `judge`, `Show` |
+| A schedule's lines are accepted exactly when each wins a time and every time has a line. Each time then gets the flourish whose turn it is on the first line that has it. | `Schedule.new` |
+| A flourish is judged on just the times that the schedule gives it, or on all 1,440 if there's no schedule. It's "not scheduled" exactly when it has none. Otherwise it's accepted exactly when it lasts a minute at most, and at those times each move has time for every moving dial's longer travel plus its larger slack. No show starts with a rejected flourish. | `judge`, `Show` |
+| In each minute, however the show started, every motor gets as many pulses as the flourish that's scheduled to land on the next needs. | `Design.turn_during`, `Show.run_minute` |
+| For each minute, a plan counts just the pulses that the stream would send each motor, and leaves the motors as the stream would. Adding up and printing those counts is only tested. | `Show.count_minute`, `Show.run_minute` |
 | An accepted flourish always has time for its pulses, however the hands have traded places or last turned. Working out a minute's pulses never panics. | `turn_motors`, `Show.skip_minute` |
 | A minute has exactly a minute's ticks, and ends with every hand on its exact step in the next minute's digits. Each move ends on its own pattern or digits. | `Show`, `Show.run_minute`, `run_move`, `Design.shapes` |
 | In a move, each hand goes in the direction and with the turns that go with its angle. Interchangeable hands take the pairing that needs less travel, and distinct ones never trade places. | `run_move`, `Move.aims`, `pair`, `travel` |
@@ -55,17 +93,17 @@ These hold for every design and however long the wall runs. They're claims on th
 | Slack never builds up. All the pulses since the start, driven one at a time through the gears, leave each hand and gear just where the controller believes it is. | `Show` |
 | No two pulses of a motor are closer than its top speed allows, even across moves and minutes. | `Show`, `Hardware.pulse_gap` |
 | The simulated wall starts as it's set up, and follows each burst of pulses just as if it took them one at a time. | `Wall.new`, `Wall.run`, `Wall.positions` |
-| A show of accepted flourishes resumes from such a wall exactly when that has stopped on the minute, on this design's digits, with the same size, steps and slack, and no motor partway across its slack. It starts at the time that the wall had reached, with each hand and gear as it was left. | `Wall.setup`, `Show.resume` |
+| A show with no rejected flourish resumes from such a wall exactly when that has stopped on the minute, on this design's digits, with the same size, steps and slack, and no motor partway across its slack. It starts at the time that the wall had reached, with each hand and gear as it was left. | `Wall.setup`, `Show.resume` |
 | A frame falls due exactly when the stream reaches its time. Writing it out is only tested. | `Camera.watch` |
 
 ## Where the proofs stop
-- **They begin with the design as it was read.** Reading it, working out a pattern's angles and rounding them to steps are only tested. So is putting the right glyph in each place of the face, though the glyphs are proved to fill the wall.
+- **They begin with the design as it was read.** Reading it, including its schedule's lines and names, working out a pattern's angles and rounding them to steps are only tested. So is putting the right glyph in each place of the face, though the glyphs are proved to fill the wall.
 - **They end at `send`,** in [src/tape.stet](src/tape.stet), which notes each burst for the claims. That it passes each one on, and that none goes around it, are only tested. So are the stream's bytes and checksums, and reading them back for `frames` and `--after`.
 - **They suppose the gear in [src/track.stet](src/track.stet),** which has just the slack that the design gives it and never misses a pulse. A real wall also has to start as the stream's header says.
 
 ## What's only tested, or checked as it runs
-- The whole program is tested by test/controller.py, which drives its own gears from a real stream, and then checks the frames of a whole day against the drawn digits.
+- The whole program is tested by test/controller.py, which drives its own gears from a real stream, and then checks the frames of a whole day against the drawn digits. It also works out a plan from a scheduled stream's own pulses, and compares that with `plan`'s.
 - On generated flourishes, the number and direction of each motor's pulses in each move are compared with a model that works from the designer's numbers.
-- Whose turn it is among the flourishes, the rest before each, the order of its moves, ties between pairings, and the numbers in a verdict are tested.
+- Whose turn it is without a schedule, the rest before each flourish, the order of its moves, ties between pairings, the numbers in a verdict, and which line or time a schedule's refusal names are tested.
 - The commands, each frame's time and which tick it shows, the pictures and `play`, including jumps of the clock, are tested.
-- That each pattern has a shape for every dial, and each motor has a slack, is checked whenever a design is read.
+- That each pattern has a shape for every dial, each motor has a slack, and each time in a schedule has one of the design's flourishes, is checked whenever a design is read.

@@ -2,7 +2,7 @@
 import ./face { Face, Shape }
 import ./flourish { Flourish, Pose }
 import ./hardware { Hardware }
-import ./minute { Minute }
+import ./minute { Leg, Minute }
 import ./outline { Mistake, Outline }
 import ./schedule { Schedule }
 
@@ -39,8 +39,8 @@ pub fn Design.is_judged_during(self, place: Int, minute: Minute) -> Bool {
   @schedule is none or @turn_during(minute) == place
 }
 
-// Returns each dial's shape in a pose of the flourish that runs during this minute.
-pub fn Design.shapes(self, pose: Pose, minute: Minute) -> List<Shape> {
+// Returns each dial's shape in a pose of the flourish that runs on this leg.
+pub fn Design.shapes(self, pose: Pose, leg: Leg) -> List<Shape> {
   claim never panics
   claim if pose is :pattern(shapes) { result == shapes }
   claim if pose.suits(@face) {
@@ -48,8 +48,8 @@ pub fn Design.shapes(self, pose: Pose, minute: Minute) -> List<Shape> {
   }
 
   match pose {
-    :old_time => @face.spell(minute)
+    :old_time => @face.spell(leg.from)
     :pattern(shapes) => shapes
-    :new_time => @face.spell(minute.next())
+    :new_time => @face.spell(leg.to)
   }
 }

@@ -27,6 +27,12 @@ pub fn Minute.until(self, later: Minute) -> Size {
   (later.since_midnight - @since_midnight).floor_mod(minutes_per_day)
 }
 
+// The time that the wall shows when a minute starts, and the time that its flourish lands on.
+pub data Leg { from: Minute, to: Minute }
+
+// Returns the leg from this time to the next.
+pub fn Minute.leg(self) -> Leg { Leg { from: self, to: @next() } }
+
 pub fn Minute.digits(self) -> [Int; 4] {
   claim every digit in result { 0 <= digit <= 9 }
   claim result[2] < 6

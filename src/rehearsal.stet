@@ -3,10 +3,10 @@
 import ./design { Design }
 import ./dial
 import ./flourish { Move, Pose }
-import ./minute { Minute, whole_day }
+import ./minute { Leg, Minute, whole_day }
 
 // The most pulses that a move can ask of one motor, and where and when it first does.
-data Peak { pulses: Int, dial: Size, minute: Minute }
+data Peak { pulses: Int, dial: Size, leg: Leg }
 
 // No time is due if the move is the same all day.
 pub data Shortfall { line: Int, column: Int, row: Int, due: Minute?, needed: Int, possible: Int }
@@ -32,17 +32,11 @@ pub Verdict is Shown {
 
 // Which hand is where, and which way it last turned, depend on all that the wall has done before.
 // At worst, a dial's longer journey falls to its slacker motor, and starts by reversing.
-pub spec fn worst_pulses(
-  design: Design,
-  from: Pose,
-  move: Move,
-  minute: Minute,
-  index: Int,
-) -> Int {
+pub spec fn worst_pulses(design: Design, from: Pose, move: Move, leg: Leg, index: Int) -> Int {
   require from.suits(design.face), move.to.suits(design.face), 0 <= index < design.face.grid.dials()
 
   hardware = design.hardware
-  (start, end) = (design.shapes(from, minute)[index], design.shapes(move.to, minute)[index])
+  (start, end) = (design.shapes(from, leg)[index], design.shapes(move.to, leg)[index])
   travel = dial.pair(start, move.aims(end), hardware.hands, hardware.circle).longest()
   if travel == 0 {
     0
@@ -51,34 +45,32 @@ pub spec fn worst_pulses(
   }
 }
 
-// Whether this many pulses are enough for every dial, in every minute that the flourish is judged
-// on.
-pub spec fn is_enough(pulses: Int, design: Design, place: Int, from: Pose, move: Move) -> Bool {
+// Whether the move has time for the most pulses that any dial may need.
+pub spec fn has_steps_for(design: Design, leg: Leg, from: Pose, move: Move) -> Bool {
   require from.suits(design.face), move.to.suits(design.face)
 
-  every minute: Minute {
-    every index in 0..design.face.grid.dials() {
-      if design.is_judged_during(place, minute) {
-        worst_pulses(design, from, move, minute, index) <= pulses
-      }
-    }
+  every index in 0..design.face.grid.dials() {
+    worst_pulses(design, from, move, leg, index) <= move.ticks / design.hardware.pulse_gap()
   }
 }
 
-pub spec fn always_fits(design: Design, place: Int) -> Bool {
+// Whether the flourish lasts a minute at most, and each of its moves has time on this leg.
+pub spec fn fits(design: Design, place: Int, leg: Leg) -> Bool {
   require 0 <= place < design.flourishes.size
 
   flourish = design.flourishes[place]
   flourish.moves.sum(move => Int(move.ticks)) <= 60 * design.hardware.tick_rate
     and every done, move in flourish.moves {
-      is_enough(
-        move.ticks / design.hardware.pulse_gap(),
-        design,
-        place,
-        flourish.pose_after(done),
-        move,
-      )
+      has_steps_for(design, leg, flourish.pose_after(done), move)
     }
+}
+
+pub spec fn always_fits(design: Design, place: Int) -> Bool {
+  require 0 <= place < design.flourishes.size
+
+  every minute: Minute {
+    if design.is_judged_during(place, minute) { fits(design, place, minute.leg()) }
+  }
 }
 
 // Whether the design has a schedule that gives this flourish no time.
@@ -97,35 +89,40 @@ pub fn judge(design: Design, place: Size) -> Verdict {
   claim (result is :not_scheduled) == is_draft(design, place)
   claim (result is :accepted(_)) == (not is_draft(design, place) and always_fits(design, place))
 
-  flourish = design.flourishes[place]
   minutes = judged_minutes(design, place)
   if minutes.is_empty() { return :not_scheduled }
+  judge_on(design, place, minutes.map(minute => minute.leg()))
+}
+
+fn judge_on(design: Design, place: Size, legs: [Leg]) -> Verdict {
+  require place < design.flourishes.size, legs.size > 0
+
+  claim result is not :not_scheduled
+  claim (result is :accepted(_)) == every leg in legs { fits(design, place, leg) }
+
+  flourish = design.flourishes[place]
   if flourish.ticks() > 60 * design.hardware.tick_rate { return :too_long }
 
   var percent = 0
   for index, move in flourish.moves {
-    invariant every done in 0..index {
-      is_enough(
-        flourish.moves[done].ticks / design.hardware.pulse_gap(),
-        design,
-        place,
-        flourish.pose_after(done),
-        flourish.moves[done],
-      )
+    invariant every leg in legs {
+      every done in 0..index {
+        has_steps_for(design, leg, flourish.pose_after(done), flourish.moves[done])
+      }
     }
 
     from: Pose = if index == 0 { :old_time } else { flourish.moves[index - 1].to }
 
-    // A move between two patterns is the same in every minute.
+    // A move between two patterns is the same on every leg.
     varies = not (from is :pattern(_) and move.to is :pattern(_))
-    peak = find_peak(design, from, move, if varies { minutes[..] } else { minutes[..1] })
+    peak = find_peak(design, from, move, if varies { legs } else { legs[..1] })
     possible = move.ticks / design.hardware.pulse_gap()
     if peak.pulses > possible {
       return :too_fast(Shortfall {
         line: move.line,
         column: peak.dial % design.face.grid.columns + 1,
         row: peak.dial / design.face.grid.columns + 1,
-        due: if varies { peak.minute.next() } else { none },
+        due: if varies { peak.leg.to } else { none },
         needed: peak.pulses,
         possible,
       })
@@ -145,42 +142,42 @@ fn judged_minutes(design: Design, place: Size) -> List<Minute> {
   whole_day().filter(each => design.is_judged_during(place, each))
 }
 
-// Whether a dial does need the peak's pulses, in the minute that it names.
+// Whether a dial does need the peak's pulses, on the leg that it names.
 spec fn Peak.is_reached(self, design: Design, from: Pose, move: Move) -> Bool {
   require from.suits(design.face), move.to.suits(design.face)
 
   @pulses == 0
     or (@dial < design.face.grid.dials()
-      and @pulses == worst_pulses(design, from, move, @minute, @dial))
+      and @pulses == worst_pulses(design, from, move, @leg, @dial))
 }
 
-fn find_peak(design: Design, from: Pose, move: Move, minutes: [Minute]) -> Peak {
-  proved require from.suits(design.face), move.to.suits(design.face), minutes.size > 0
+fn find_peak(design: Design, from: Pose, move: Move, legs: [Leg]) -> Peak {
+  proved require from.suits(design.face), move.to.suits(design.face), legs.size > 0
 
-  claim every minute in minutes {
+  claim every leg in legs {
     every index in 0..design.face.grid.dials() {
-      worst_pulses(design, from, move, minute, index) <= result.pulses
+      worst_pulses(design, from, move, leg, index) <= result.pulses
     }
   }
 
-  claim result.is_reached(design, from, move) and minutes.has(result.minute)
+  claim result.is_reached(design, from, move) and legs.has(result.leg)
 
   hardware = design.hardware
-  var peak = Peak { pulses: 0, dial: 0, minute: minutes[0] }
-  for now in minutes {
-    invariant peak.pulses >= 0 and peak.is_reached(design, from, move) and minutes.has(peak.minute)
+  var peak = Peak { pulses: 0, dial: 0, leg: legs[0] }
+  for leg in legs {
+    invariant peak.pulses >= 0 and peak.is_reached(design, from, move) and legs.has(peak.leg)
 
-    ends = design.shapes(move.to, now)
+    ends = design.shapes(move.to, leg)
     spec earlier = peak.pulses
-    for index, starts in design.shapes(from, now) {
+    for index, starts in design.shapes(from, leg) {
       invariant peak.pulses >= earlier and peak.is_reached(design, from, move)
       invariant every each in 0..index {
-        worst_pulses(design, from, move, now, each) <= peak.pulses
+        worst_pulses(design, from, move, leg, each) <= peak.pulses
       }
 
       travel = dial.pair(starts, move.aims(ends[index]), hardware.hands, hardware.circle).longest()
       pulses = travel + max(hardware.slack[2 * index], hardware.slack[2 * index + 1])
-      if travel > 0 and pulses > peak.pulses { peak = Peak { pulses, dial: index, minute: now } }
+      if travel > 0 and pulses > peak.pulses { peak = Peak { pulses, dial: index, leg } }
     }
   }
 

@@ -6,7 +6,7 @@ import ./dial
 import ./face { Shape }
 import ./flourish { Move, Pose }
 import ./hardware { Hardware }
-import ./minute { Minute }
+import ./minute { Leg, Minute }
 import ./motor { Motor }
 import ./rehearsal { Verdict }
 import ./stepper { Ticks }
@@ -150,15 +150,17 @@ pub fn Show.setup(self) -> Setup {
   }
 }
 
+fn Show.leg(self) -> Leg { @minute.leg() }
+
 // How some moves leave the motors, and how many pulses each gets.
 spec data Outcome { motors: List<Motor>, pulses: List<Int> }
 
-spec fn outcome_of(design: Design, minute: Minute, moves: [Move], motors: [Motor]) -> Outcome {
+spec fn outcome_of(design: Design, leg: Leg, moves: [Move], motors: [Motor]) -> Outcome {
   claim result.motors.size == motors.size and result.pulses.size == motors.size
 
   move = moves.last() else return Outcome { motors, pulses: motors.map(_ => 0) }
-  before = outcome_of(design, minute, moves[..moves.size - 1], motors)
-  step = outcome_of_move(design, minute, move, before.motors)
+  before = outcome_of(design, leg, moves[..moves.size - 1], motors)
+  step = outcome_of_move(design, leg, move, before.motors)
   Outcome {
     motors: step.motors,
     pulses: range_list(0, motors.size).map(i => before.pulses[i] + step.pulses[i]),
@@ -166,28 +168,28 @@ spec fn outcome_of(design: Design, minute: Minute, moves: [Move], motors: [Motor
 }
 
 // A move that can't run does nothing, but no Show has one.
-spec fn outcome_of_move(design: Design, minute: Minute, move: Move, motors: [Motor]) -> Outcome {
+spec fn outcome_of_move(design: Design, leg: Leg, move: Move, motors: [Motor]) -> Outcome {
   opaque
 
   claim result.motors.size == motors.size and result.pulses.size == motors.size
 
-  if not can_run(design, minute, move, motors) {
+  if not can_run(design, leg, move, motors) {
     return Outcome { motors, pulses: motors.map(_ => 0) }
   }
 
   all = range_list(0, motors.size)
   Outcome {
     motors: all.map(
-      i => motors[i].turned(travel_of(design, minute, move, motors, i), design.hardware.circle)
+      i => motors[i].turned(travel_of(design, leg, move, motors, i), design.hardware.circle)
     ),
-    pulses: all.map(i => motors[i].pulses_for(travel_of(design, minute, move, motors, i))),
+    pulses: all.map(i => motors[i].pulses_for(travel_of(design, leg, move, motors, i))),
   }
 }
 
 // The outcome of the flourish that the design gives the coming minute. `run_minute` and
 // `count_minute` both claim it, which is why a plan agrees with the stream.
 spec fn Show.outcome(self) -> Outcome {
-  outcome_of(@design, @minute, @design.flourishes[@design.turn_during(@minute)].moves, @motors)
+  outcome_of(@design, @leg(), @design.flourishes[@design.turn_during(@minute)].moves, @motors)
 }
 
 // Runs one minute. The wall rests until its flourish has just enough time left to finish.
@@ -209,21 +211,17 @@ pub fn Show.run_minute<E>(edit self, emit: fn(Burst) fails E) {
 
   // If `emit` fails, the show stays on its minute, since no flourish was judged from anywhere else.
   var motors = copy @motors, sent = @sent
-  flourish = @design.flourishes[@design.turn_during(@minute)]
+  (leg, flourish) = (@leg(), @design.flourishes[@design.turn_during(@minute)])
   rest = 60 * @design.hardware.tick_rate - flourish.ticks()
   if rest > 0 {
     tape.send(:rest(rest), edit sent, emit)
-    proof posed_on_circle(motors, @design.face.spell(@minute), @design.hardware)
+    proof posed_on_circle(motors, @design.face.spell(leg.from), @design.hardware)
     proof all_follow_idle(motors, tape.since(@sent, sent), @design.hardware)
     proof all_follow_joined(@start, @sent, motors, sent, motors, @design.hardware)
   }
 
   for done, move in flourish.moves {
-    invariant are_posed(
-      motors,
-      @design.shapes(flourish.pose_after(done), @minute),
-      @design.hardware,
-    )
+    invariant are_posed(motors, @design.shapes(flourish.pose_after(done), leg), @design.hardware)
     invariant all_follow(motors, @start, sent, @design.hardware)
     invariant tape.has_grown(
       @sent,
@@ -231,16 +229,16 @@ pub fn Show.run_minute<E>(edit self, emit: fn(Burst) fails E) {
       rest + flourish.moves[..done].sum(each => Int(each.ticks)),
     )
 
-    invariant motors == outcome_of(@design, @minute, flourish.moves[..done], @motors).motors
+    invariant motors == outcome_of(@design, leg, flourish.moves[..done], @motors).motors
     invariant tape.has_gained(
       @sent,
       sent,
-      outcome_of(@design, @minute, flourish.moves[..done], @motors).pulses,
+      outcome_of(@design, leg, flourish.moves[..done], @motors).pulses,
     )
 
     spec (motors_before, sent_before) = (motors, sent)
-    proof rehearsal_covers(@design, @minute, flourish.pose_after(done), move, motors)
-    run_move(@design, @minute, move, edit motors, edit sent, emit)
+    proof rehearsal_covers(@design, leg, flourish.pose_after(done), move, motors)
+    run_move(@design, leg, move, edit motors, edit sent, emit)
     proof all_follow_joined(@start, sent_before, motors_before, sent, motors, @design.hardware)
   }
 
@@ -265,21 +263,17 @@ pub fn Show.count_minute(edit self) -> Cost {
   claim @motors == (old self).outcome().motors and result.pulses == (old self).outcome().pulses
   claim result.flourish == due.name and result.rest + due.ticks() == 60 * @design.hardware.tick_rate
 
-  flourish = @design.flourishes[@design.turn_during(@minute)]
+  (leg, flourish) = (@leg(), @design.flourishes[@design.turn_during(@minute)])
   var motors = copy @motors, pulses = List.filled(@motors.size, 0)
   for done, move in flourish.moves {
-    invariant are_posed(
-      motors,
-      @design.shapes(flourish.pose_after(done), @minute),
-      @design.hardware,
-    )
+    invariant are_posed(motors, @design.shapes(flourish.pose_after(done), leg), @design.hardware)
 
     // `run_minute` has the same motors after each move, and has sent these pulses.
     invariant Outcome { motors, pulses }
-      == outcome_of(@design, @minute, flourish.moves[..done], @motors)
+      == outcome_of(@design, leg, flourish.moves[..done], @motors)
 
-    proof rehearsal_covers(@design, @minute, flourish.pose_after(done), move, motors)
-    for i, count in turn_motors(@design, @minute, move, edit motors) { pulses[i] += count }
+    proof rehearsal_covers(@design, leg, flourish.pose_after(done), move, motors)
+    for i, count in turn_motors(@design, leg, move, edit motors) { pulses[i] += count }
   }
 
   // Nothing was sent, so the record of what has been starts again from here.
@@ -289,59 +283,59 @@ pub fn Show.count_minute(edit self) -> Cost {
 }
 
 // Whether the move has time for both of a dial's hands, from where they really are.
-spec fn has_time(design: Design, minute: Minute, move: Move, motors: [Motor], index: Int) -> Bool {
+spec fn has_time(design: Design, leg: Leg, move: Move, motors: [Motor], index: Int) -> Bool {
   require move.to.suits(design.face), motors.size == design.face.grid.motors()
   require 0 <= index < design.face.grid.dials()
 
   hardware = design.hardware
   (first, second) = (motors[2 * index], motors[2 * index + 1])
   if first.position >= hardware.circle or second.position >= hardware.circle { return false }
-  aims = move.aims(design.shapes(move.to, minute)[index])
+  aims = move.aims(design.shapes(move.to, leg)[index])
   travel =
     dial.pair([first.position, second.position], aims, hardware.hands, hardware.circle).longest()
   travel == 0 or travel + max(first.slack, second.slack) <= move.ticks / hardware.pulse_gap()
 }
 
-spec fn can_run(design: Design, minute: Minute, move: Move, motors: [Motor]) -> Bool {
+spec fn can_run(design: Design, leg: Leg, move: Move, motors: [Motor]) -> Bool {
   move.to.suits(design.face)
     and have_slack(motors, design.hardware)
-    and every index in 0..design.face.grid.dials() { has_time(design, minute, move, motors, index) }
+    and every index in 0..design.face.grid.dials() { has_time(design, leg, move, motors, index) }
 }
 
 // How far a motor's hand has to go in the move.
-spec fn travel_of(design: Design, minute: Minute, move: Move, motors: [Motor], i: Int) -> Int {
-  require can_run(design, minute, move, motors), 0 <= i < motors.size
+spec fn travel_of(design: Design, leg: Leg, move: Move, motors: [Motor], i: Int) -> Int {
+  require can_run(design, leg, move, motors), 0 <= i < motors.size
 
   index = i / 2
-  prove has_time(design, minute, move, motors, index)
+  prove has_time(design, leg, move, motors, index)
   starts = [motors[2 * index].position, motors[2 * index + 1].position]
-  aims = move.aims(design.shapes(move.to, minute)[index])
+  aims = move.aims(design.shapes(move.to, leg)[index])
   travel = dial.pair(starts, aims, design.hardware.hands, design.hardware.circle)
   if i % 2 == 0 { travel.first } else { travel.second }
 }
 
 // Sends each hand to its place in the move's pose, and returns the pulses that each motor needs.
-fn turn_motors(design: Design, minute: Minute, move: Move, edit motors: [Motor]) -> List<Size> {
-  proved require can_run(design, minute, move, motors)
+fn turn_motors(design: Design, leg: Leg, move: Move, edit motors: [Motor]) -> List<Size> {
+  proved require can_run(design, leg, move, motors)
 
-  claim are_posed(motors, design.shapes(move.to, minute), design.hardware)
+  claim are_posed(motors, design.shapes(move.to, leg), design.hardware)
   claim result.size == motors.size
   claim every count in result { count <= move.ticks / design.hardware.pulse_gap() }
   claim every i, count in result {
     motor.is_turn(
       (old motors)[i],
       motors[i],
-      travel_of(design, minute, move, old motors, i),
+      travel_of(design, leg, move, old motors, i),
       count,
       design.hardware.circle,
     )
   }
 
-  claim Outcome { motors, pulses: result } == outcome_of_move(design, minute, move, old motors)
+  claim Outcome { motors, pulses: result } == outcome_of_move(design, leg, move, old motors)
   claim never panics
 
   circle = design.hardware.circle
-  shapes = design.shapes(move.to, minute)
+  shapes = design.shapes(move.to, leg)
   var pulses = List<Size>()
   for index, shape in shapes {
     invariant pulses.size == 2 * index and have_slack(motors, design.hardware)
@@ -349,7 +343,7 @@ fn turn_motors(design: Design, minute: Minute, move: Move, edit motors: [Motor])
     invariant every later in 2 * index..motors.size { motors[later] == (old motors)[later] }
 
     (first, second) = (2 * index, 2 * index + 1)
-    prove has_time(design, minute, move, old motors, index)
+    prove has_time(design, leg, move, old motors, index)
     starts = [motors[first].position, motors[second].position]
     travel = dial.pair(starts, move.aims(shape), design.hardware.hands, circle)
     pulses.push(motors[first].turn(travel.first, circle))
@@ -361,36 +355,33 @@ fn turn_motors(design: Design, minute: Minute, move: Move, edit motors: [Motor])
 
 fn run_move<E>(
   design: Design,
-  minute: Minute,
+  leg: Leg,
   move: Move,
   edit motors: [Motor],
   edit sent: Tape,
   emit: fn(Burst) fails E,
 ) {
-  proved require can_run(design, minute, move, motors), sent.size == motors.size
+  proved require can_run(design, leg, move, motors), sent.size == motors.size
 
-  claim are_posed(motors, design.shapes(move.to, minute), design.hardware)
+  claim are_posed(motors, design.shapes(move.to, leg), design.hardware)
   claim if succeeds { tape.has_grown(old sent, sent, move.ticks) }
   claim if succeeds {
     all_follow(motors, old motors, tape.since(old sent, sent), design.hardware)
   }
 
-  claim motors == outcome_of_move(design, minute, move, old motors).motors
+  claim motors == outcome_of_move(design, leg, move, old motors).motors
   claim if succeeds {
-    tape.has_gained(old sent, sent, outcome_of_move(design, minute, move, old motors).pulses)
+    tape.has_gained(old sent, sent, outcome_of_move(design, leg, move, old motors).pulses)
   }
 
   // Each hand goes exactly as far as its pairing says, and all that move arrive on the last tick.
   claim if succeeds {
     every i, before in old motors {
-      before.arrives_by(
-        tape.since(old sent, sent)[i],
-        travel_of(design, minute, move, old motors, i),
-      )
+      before.arrives_by(tape.since(old sent, sent)[i], travel_of(design, leg, move, old motors, i))
     }
   }
 
-  pulses = turn_motors(design, minute, move, edit motors)
+  pulses = turn_motors(design, leg, move, edit motors)
   if pulses.any(count => count * design.hardware.pulse_gap() > move.ticks) {
     panic("the rehearsal accepted a move that's too fast")
   }
@@ -404,7 +395,7 @@ fn run_move<E>(
 
   prove every i, count in pulses {
     added = tape.since(old sent, sent)[i]
-    (old motors)[i].arrives_by(added, travel_of(design, minute, move, old motors, i))
+    (old motors)[i].arrives_by(added, travel_of(design, leg, move, old motors, i))
       and motors[i].follows(
         (old motors)[i],
         added,
@@ -412,7 +403,7 @@ fn run_move<E>(
         design.hardware.pulse_gap(),
       )
   } by {
-    travel = travel_of(design, minute, move, old motors, i)
+    travel = travel_of(design, leg, move, old motors, i)
     motor.spread_makes_the_turn(
       (old motors)[i],
       motors[i],

@@ -1,23 +1,17 @@
 part of show
 
 // The rehearsal starts each hand on its own angle, but its verdict also holds if they've traded.
-proof fn rehearsal_covers(design: Design, minute: Minute, from: Pose, move: Move, motors: [Motor]) {
+proof fn rehearsal_covers(design: Design, leg: Leg, from: Pose, move: Move, motors: [Motor]) {
   require from.suits(design.face), move.to.suits(design.face)
-  require rehearsal.is_enough(
-    move.ticks / design.hardware.pulse_gap(),
-    design,
-    design.turn_during(minute),
-    from,
-    move,
-  )
-  require are_posed(motors, design.shapes(from, minute), design.hardware)
+  require rehearsal.has_steps_for(design, leg, from, move)
+  require are_posed(motors, design.shapes(from, leg), design.hardware)
 
   claim every index in 0..design.face.grid.dials() {
-    has_time(design, minute, move, motors, index)
+    has_time(design, leg, move, motors, index)
   } by {
-    start = design.shapes(from, minute)[index]
-    aims = move.aims(design.shapes(move.to, minute)[index])
-    prove rehearsal.worst_pulses(design, from, move, minute, index)
+    start = design.shapes(from, leg)[index]
+    aims = move.aims(design.shapes(move.to, leg)[index])
+    prove rehearsal.worst_pulses(design, from, move, leg, index)
       <= move.ticks / design.hardware.pulse_gap()
 
     // Trading places leaves the longer journey as it was.

@@ -16,6 +16,12 @@ pub fn Minute.next(self) -> Minute {
   Minute { since_midnight: (@since_midnight + 1) % minutes_per_day }
 }
 
+pub fn Minute.previous(self) -> Minute {
+  claim result.next() == self
+
+  @plus(minutes_per_day - 1)
+}
+
 pub fn Minute.plus(self, minutes: Size) -> Minute {
   Minute { since_midnight: (@since_midnight + minutes) % minutes_per_day }
 }

@@ -94,7 +94,7 @@ pub fn judge(design: Design, place: Size) -> Verdict {
   judge_on(design, place, minutes.map(minute => minute.leg()))
 }
 
-fn judge_on(design: Design, place: Size, legs: [Leg]) -> Verdict {
+pub fn judge_on(design: Design, place: Size, legs: [Leg]) -> Verdict {
   require place < design.flourishes.size, legs.size > 0
 
   claim result is not :not_scheduled

@@ -16,6 +16,9 @@ import ./wall { Setup }
 
 pub data Rejection { flourish: Text, verdict: Verdict }
 
+// The flourish fits its usual minute, but not a jump from the time that the wall shows.
+pub data JumpRejection { flourish: Text, verdict: Verdict, shown: Minute }
+
 pub table Mismatch | message: Str {
   hardware         | "the earlier stream is for a wall of another size, or with other gears"
   face             | "the earlier stream doesn't end on this design's digits"
@@ -28,13 +31,16 @@ pub data Cost { flourish: Text, pulses: List<Int>, rest: Int }
 pub type Show {
   design: Design,
   pub readonly minute: Minute,
+  shown: Minute,  // What the hands spell. It's `minute`, unless the time has just been set.
   motors: List<Motor>,
   start: ProofOnly<List<Motor>>,
   sent: Tape,
 }
   claim rehearsal.passes(@design)
+  // The coming flourish fits from the digits that are really on the wall.
+  claim rehearsal.fits(@design, @design.turn_during(@minute), @leg())
   // On the minute, every hand is on the exact step that spells the time.
-  claim are_posed(@motors, @design.face.spell(@minute), @design.hardware)
+  claim are_posed(@motors, @design.face.spell(@shown), @design.hardware)
   // All the pulses since the start really have put the hands there, and none came too fast.
   claim all_follow(@motors, @start, @sent, @design.hardware)
 
@@ -69,7 +75,7 @@ spec fn is_dial_posed(motors: [Motor], index: Int, shape: Shape, hardware: Hardw
 pub fn Show.new(design: Design, minute: Minute) -> Show {
   claim succeeds == rehearsal.passes(design)
   claim if succeeds {
-    result.design == design and result.minute == minute and result.is_at_start()
+    result.design == design and result.is_on(minute) and result.is_at_start()
   }
 
   Show.begin(design, minute, homed_motors(design, minute))
@@ -83,7 +89,7 @@ pub fn Show.resume(design: Design, setup: Setup) -> Show {
       and setup.circle == design.hardware.circle
       and are_posed(setup.motors, design.face.spell(setup.minute), design.hardware)
       and rehearsal.passes(design))
-  claim if succeeds { result.design == design and result.minute == setup.minute }
+  claim if succeeds { result.design == design and result.is_on(setup.minute) }
   claim if succeeds { result.motors == setup.motors and result.is_at_start() }
 
   if setup.grid != design.face.grid
@@ -102,6 +108,9 @@ pub fn Show.resume(design: Design, setup: Setup) -> Show {
   Show.begin(design, setup.minute, setup.motors)
 }
 
+// Whether this is both the show's time and the one that its hands spell.
+spec fn Show.is_on(self, time: Minute) -> Bool { @minute == time and @shown == time }
+
 spec fn Show.is_at_start(self) -> Bool {
   @start == @motors and every each in @sent { each.size == 0 }
 }
@@ -110,7 +119,7 @@ fn Show.begin(design: Design, minute: Minute, take motors: List<Motor>) -> Show 
   proved require are_posed(motors, design.face.spell(minute), design.hardware)
 
   claim succeeds == rehearsal.passes(design)
-  claim if succeeds { result.design == design and result.minute == minute }
+  claim if succeeds { result.design == design and result.is_on(minute) }
   claim if succeeds { result.motors == motors and result.is_at_start() }
 
   for place, flourish in design.flourishes {
@@ -121,6 +130,7 @@ fn Show.begin(design: Design, minute: Minute, take motors: List<Motor>) -> Show 
   Show {
     design,
     minute,
+    shown: minute,
     start: proof_only(motors),
     sent: proof_only(motors.map(_ => Track())),
     motors,
@@ -150,7 +160,31 @@ pub fn Show.setup(self) -> Setup {
   }
 }
 
-fn Show.leg(self) -> Leg { @minute.leg() }
+// Has the coming minute land on this time. It starts from the digits that the wall shows, which the
+// rehearsal didn't try, so its flourish is judged again.
+pub fn Show.set_time(edit self, time: Minute) {
+  spec jump = Leg { from: old @shown, to: time }
+
+  claim succeeds == rehearsal.fits(@design, @design.turn_during(time.previous()), jump)
+  claim if succeeds { @leg() == jump and @minute.plus(1) == time }
+
+  // Only the clock changes, so there's no homing.
+  claim identical(self, Show { ..old self, minute: @minute })
+
+  // Setting the time that was coming anyway is never refused, and changes nothing.
+  claim if time == (old @minute).plus(1) { succeeds and identical(self, old self) }
+  claim if fails { identical(self, old self) }
+
+  place = @design.turn_during(time.previous())
+  verdict = rehearsal.judge_on(@design, place, [Leg { from: @shown, to: time }])
+  if verdict.is_rejection() {
+    fail JumpRejection { flourish: @design.flourishes[place].name, verdict, shown: @shown }
+  }
+
+  @minute = time.previous()
+}
+
+fn Show.leg(self) -> Leg { Leg { from: @shown, to: @minute.next() } }
 
 // How some moves leave the motors, and how many pulses each gets.
 spec data Outcome { motors: List<Motor>, pulses: List<Int> }
@@ -196,7 +230,7 @@ spec fn Show.outcome(self) -> Outcome {
 pub fn Show.run_minute<E>(edit self, emit: fn(Burst) fails E) {
   claim @design == old @design
   claim if succeeds {
-    @minute.since_midnight == (old @minute.since_midnight + 1) % (24 * 60)
+    @minute.since_midnight == (old @minute.since_midnight + 1) % (24 * 60) and @shown == @minute
   }
 
   claim @start == old @start
@@ -242,7 +276,7 @@ pub fn Show.run_minute<E>(edit self, emit: fn(Burst) fails E) {
     proof all_follow_joined(@start, sent_before, motors_before, sent, motors, @design.hardware)
   }
 
-  (@motors, @sent, @minute) = (motors, sent, @minute.next())
+  (@motors, @sent, @minute, @shown) = (motors, sent, leg.to, leg.to)
 }
 
 // Runs a minute and drops its pulses. Nothing calls this. It's here to claim that `run_minute`
@@ -259,7 +293,7 @@ pub fn Show.skip_minute(edit self) {
 pub fn Show.count_minute(edit self) -> Cost {
   spec due = (old @design).flourishes[(old @design).turn_during(old @minute)]
 
-  claim @design == old @design and @minute == (old @minute).plus(1)
+  claim @design == old @design and @is_on((old @minute).plus(1))
   claim @motors == (old self).outcome().motors and result.pulses == (old self).outcome().pulses
   claim result.flourish == due.name and result.rest + due.ticks() == 60 * @design.hardware.tick_rate
 
@@ -278,7 +312,7 @@ pub fn Show.count_minute(edit self) -> Cost {
 
   // Nothing was sent, so the record of what has been starts again from here.
   (@start, @sent) = (proof_only(motors), proof_only(motors.map(_ => Track())))
-  (@motors, @minute) = (motors, @minute.next())
+  (@motors, @minute, @shown) = (motors, leg.to, leg.to)
   Cost { flourish: flourish.name, pulses, rest: 60 * @design.hardware.tick_rate - flourish.ticks() }
 }
 

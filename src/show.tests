@@ -67,11 +67,20 @@ fn sample_design(
 // Gives each move the fewest ticks that its rehearsal accepts, so any need that it overlooked
 // shows.
 fn tighten(edit design: Design) {
-  while rehearsal.judge(design, 0) is :too_fast(shortfall) {
-    for edit move in design.flourishes[0].moves {
-      if move.line == shortfall.line {
-        move.ticks = i32(shortfall.needed * design.hardware.pulse_gap())
-      }
+  while rehearsal.judge(design, 0) is :too_fast(shortfall) { make_up(edit design, shortfall) }
+}
+
+// Does the same for one leg.
+fn tighten_on(edit design: Design, leg: Leg) {
+  while rehearsal.judge_on(design, 0, [leg]) is :too_fast(shortfall) {
+    make_up(edit design, shortfall)
+  }
+}
+
+fn make_up(edit design: Design, shortfall: rehearsal.Shortfall) {
+  for edit move in design.flourishes[0].moves {
+    if move.line == shortfall.line {
+      move.ticks = i32(shortfall.needed * design.hardware.pulse_gap())
     }
   }
 }
@@ -100,6 +109,71 @@ test "a flourish that only just fits its own times lands exactly, and so do its 
   var design = sample_design(moves, landing, hands, worn_slack, "10ms", rest_of_design)
   tighten(edit design)
   expect_time_every_minute(Show(design, start), 5)
+}
+
+test "a jump that's accepted lands exactly, however tight its flourish is" (
+  moves: [SampleMove; 2],
+  landing: [SampleWay; 2],
+  hands: dial.Hands,
+  worn_slack: u8,
+  start: Minute,
+  time: Minute,
+) {
+  rest_of_design = "\nflourish g\n  land 30s ccw\nschedule\n  {time} f\n  00:00-23:59 g"
+  var design = sample_design(moves, landing, hands, worn_slack, "10ms", rest_of_design)
+  tighten(edit design)
+  tighten_on(edit design, Leg { from: start.next(), to: time })
+
+  // The first minute leaves some hands traded, and some gears reversed.
+  var show = Show(design, start)
+  show.skip_minute()
+  before = show.setup()
+  show.set_time(time)
+  expect show.setup() == Setup { ..before, minute: time.plus(1439) }
+  expect_time_every_minute(show, 2)
+}
+
+// The last digit goes 10 steps from one time to the next, but 20 from a 3 to a 5. The slack is 5.
+test "a jump is accepted up to the last step that fits, and a refusal changes nothing" {
+  text = wall_with(["land 0.5s"]) + "flourish g\n  land 2s\nschedule\n  12:05 f\n  00:00-23:59 g"
+  var show = Show(Design.read(text), at("12:03"))
+  show.set_time(at("12:05"))
+  expect_time_every_minute(show, 2)
+
+  var hasty = Show(Design.read(text.replace("0.5s", "0.49s")), at("12:03"))
+  before = hasty.setup()
+  expect hasty.set_time(at("12:05")) fails JumpRejection {
+    flourish: "f",
+    verdict: :too_fast(rehearsal.Shortfall { line: 26, column: 5, needed: 25, possible: 24, .. }),
+    ..,
+  }
+
+  expect hasty.setup() == before
+}
+
+test "a jump is judged on the move that leaves the old digits, even if that isn't its landing" {
+  text = wall_with(["hold 1s", "move 2s 0, 180", "land 9s"]).replace("225 225", "0 180")
+    + "motor 5 1 1 slack 50\nflourish g\n  land 9s\nschedule\n  12:01 f\n  00:00-23:59 g"
+  var show = Show(Design.read(text), at("12:06"))
+  expect show.set_time(at("12:01")) fails JumpRejection {
+    verdict: :too_fast(rehearsal.Shortfall { line: 27, needed: 110, possible: 100, .. }),
+    ..,
+  }
+}
+
+test "after the time is set, a hold or a spin keeps the old digits, and then the new ones" {
+  keep = each("hold 10s", "spin 10s cw 1")
+  var show = Show(Design.read(wall_with([keep, "land 10s", keep, "land 10s"])), at("01:59"))
+  show.set_time(at("03:00"))
+  var wall = Wall(show.setup()), seen = Map<Int, List<u16>>()
+  show.run_minute(burst => {
+    wall.run(burst, 0, burst.ticks())
+    seen[wall.ticks] = wall.positions()
+  })
+
+  for (tick, time) in [(2000, "01:59"), (3000, "01:59"), (4000, "03:00"), (5000, "03:00")] {
+    expect seen.get(tick) == small_wall_hands(at(time).since_midnight).flat_map(hands => hands)
+  }
 }
 
 // Returns each motor's pulses in each third of a minute, counting counterclockwise ones as
@@ -159,14 +233,17 @@ test "each motor gets the pulses that a model works out from the designer's numb
   hands: dial.Hands,
   worn_slack: u8,
   start: Minute,
+  new_time: Minute?,
 ) {
   var show = Show(sample_design(moves, landing, hands, worn_slack, "20s"), start)
   var dials = small_wall_hands(start.since_midnight)
     .map(shape => PlainDial { at: [shape[0], shape[1]], slack: [5, 5] })
   dials[4].slack[1] = worn_slack
 
-  for elapsed in 1..=2 {
-    digits = small_wall_hands(start.since_midnight + elapsed)
+  if new_time is some(time) { show.set_time(time) }
+  first_landing = new_time?.since_midnight else (start.since_midnight + 1)
+  for landed in 0..2 {
+    digits = small_wall_hands(first_landing + landed)
     for third, sent in pulses_by_third(edit show) {
       for column in 0..5 {
         expected = if moves.get(third) is some(move) {
@@ -188,9 +265,11 @@ test "counting a minute gives each motor's pulses, and leaves the show as runnin
   hands: dial.Hands,
   worn_slack: u8,
   start: Minute,
+  new_time: Minute?,
 ) {
   rest_of_design = "\nflourish g\n  land 15s cw\nschedule\n  00:00-23:59 f f g"
   var running = Show(sample_design(moves, landing, hands, worn_slack, "20s", rest_of_design), start)
+  if new_time is some(time) { running.set_time(time) }
   var counting = copy running
   for _ in 0..3 {
     thirds = pulses_by_third(edit running)

@@ -11,7 +11,7 @@ import ./minute { Minute, minutes_per_day }
 import ./outline { Mistake }
 import ./plan
 import ./rehearsal
-import ./show { Mismatch, Rejection, Show }
+import ./show { JumpRejection, Mismatch, Rejection, Show }
 import ./stream
 import ./tape { Burst }
 import ./wall { Setup, Wall }
@@ -27,15 +27,22 @@ type Command =
 data Steps {
   from: Minute?,      // the time that the wall shows at the start
   after: cli.File?,   // or an earlier stream, to start exactly where it ends
+  set: Minute?,       // with --after, the time that the first minute lands on
   minutes: Size = 1,  // how long the stream lasts
   out: cli.File?,     // where to write it, if not to standard output
-} where (from is none) != (after is none), "give either --from or --after"
+}
+  where (from is none) != (after is none), "give either --from or --after",
+    set is none or after is not none, "--set needs --after",
+    set is none or minutes > 0, "--set needs at least one minute to land in"
 
 data Plan {
   from: Minute?,                          // the time that the wall shows at the start
   after: cli.File?,                       // or an earlier stream, to start exactly where it ends
+  set: Minute?,                           // with --after, the time that the first minute lands on
   minutes: PlanLength = minutes_per_day,  // how long the plan lasts
-} where (from is none) != (after is none), "give either --from or --after"
+}
+  where (from is none) != (after is none), "give either --from or --after",
+    set is none or after is not none, "--set needs --after"
 
 data Frames {
   format: frame.Format = :positions,  // each hand's step, a drawing in text, or a picture
@@ -51,8 +58,12 @@ type PlanLength = Int where it >= 1
 type Offset = Duration where it >= 0s, "can't be negative"
 
 Command is cli.Cli
-Steps is cli.Cli { from as "--from HH:MM", out as "-o --out" }
-Plan is cli.Cli { from as "--from HH:MM" }
+
+Steps is cli.Cli {
+  from as "--from HH:MM", set as "--set HH:MM", out as "-o --out"
+}
+
+Plan is cli.Cli { from as "--from HH:MM", set as "--set HH:MM" }
 Frames is cli.Cli { format as "--format" }
 Play is cli.Cli { from as "--from HH:MM" }
 
@@ -84,7 +95,7 @@ fn write_steps(file: Path, options: Steps) {
     fail Refusal { message: "a step stream is binary, so pipe it or name a file with --out" }
   }
 
-  var show = start_show(read_design(file), options.from, options.after)
+  var show = start_show(read_design(file), options.from, options.after, options.set)
   io.save_or_print(out, add => {
     var writer = stream.Writer.start(show.setup(), add)
     for _ in 0..options.minutes { show.run_minute(burst => writer.write(burst, add)) }
@@ -93,13 +104,16 @@ fn write_steps(file: Path, options: Steps) {
 }
 
 fn write_plan(file: Path, options: Plan) {
-  show = start_show(read_design(file), options.from, options.after)
+  show = start_show(read_design(file), options.from, options.after, options.set)
   io.with_stdout(add => plan.write(show, options.minutes, add))
 }
 
-fn start_show(design: Design, from: Minute?, after: cli.File?) -> Show {
-  if after is some(earlier) { return Show.resume(design, end_of_stream(earlier.path())) }
-  Show(design, from else panic("there's a --from if there's no --after"))
+fn start_show(design: Design, from: Minute?, after: cli.File?, set: Minute?) -> Show {
+  earlier =
+    after else return Show(design, from else panic("there's a --from if there's no --after"))
+  var show = Show.resume(design, end_of_stream(earlier.path()))
+  if set is some(time) { show.set_time(time) }
+  show
 }
 
 fn end_of_stream(file: Path) -> Setup {
@@ -177,6 +191,8 @@ fn main() -> u8 {
     match failure {
       Mistake(mistake) => report(1, "{mistake}")
       Rejection(rejection) => report(1, "{rejection.flourish}: {rejection.verdict}")
+      JumpRejection(jump) =>
+        report(1, "{jump.flourish}: {jump.verdict}, when the time is set from {jump.shown}")
       Mismatch(mismatch) => report(1, mismatch.message)
       stream.Damage(damage) => report(1, damage.message)
       Refusal(refusal) => report(1, refusal.message)

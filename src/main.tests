@@ -372,6 +372,9 @@ test "plan refuses what steps refuses, and prints nothing" with scenarios {
     ("hasty --from 12:00", u8(1), "dash: rejected"),
     ("hasty --after first", u8(1), "dash: rejected"),
     ("worn --after first", u8(1), "the earlier stream is for"),
+    ("hasty --after first --set 03:00", u8(1), "dash: rejected"),
+    ("worn --after first --set 03:00", u8(1), "the earlier stream is for"),
+    ("redrawn --after first --set 03:00", u8(1), "the earlier stream doesn't end on"),
     ("small --after short", u8(1), "the earlier stream ends partway"),
     ("small --after small", u8(1), "this isn't a step stream"),
     ("small --after x", u8(2), "no such file"),
@@ -379,6 +382,7 @@ test "plan refuses what steps refuses, and prints nothing" with scenarios {
   )
   with_designs(() => {
     write_file("idle", office + schedule_of(["00:00-23:59 plain", "12:00 noon"]))
+    write_file("redrawn", wall_with(["land 3s"]).replace("b 10", "b 11"))
     write_file("worn", wall_with(["land 3s"]) + "motor 1 1 1 slack 6")
     write_file("short", resting_stream(samples.at("12:00"), 100, [5999]))
     expect run_command("steps small --from 12:00 -o first") == CommandResult {}
@@ -388,6 +392,132 @@ test "plan refuses what steps refuses, and prints nothing" with scenarios {
       and outcome.stdout == ""
       and outcome.stderr.contains(reason)
     expect outcome == run_command("steps {arguments}")
+  })
+}
+
+// The office's wall, with three flourishes and no schedule.
+fn summer_turns() -> Text {
+  office.cut_text("flourish quick").0
+    + "flourish wave\n  hold 1s\n  spin 10s cw 1\n  land 4s cw\n"
+    + "flourish back\n  move 5s 90, 270\n  land 4s ccw\n"
+}
+
+// Adds the designs `turns` and `summer`, and the stream `night`, which ends on 01:59.
+fn with_night(scene: fn()) {
+  with_designs(() => {
+    write_file("turns", summer_turns())
+    write_file(
+      "summer",
+      summer_turns() + schedule_of(["03:00 wave", "03:02 back", "00:00-23:59 plain"]),
+    )
+    expect run_command("steps summer --from 01:57 --minutes 2 --out night") == CommandResult {}
+    scene()
+  })
+}
+
+test "a plan's first minute lands on a time that's later, earlier or the same" with scenarios {
+  (arguments, stdout) = each(
+    (
+      "summer --set 03:00 --minutes 3",
+      "03:00 wave 684\n03:01 plain 3\n03:02 back 326\ntotal 1013\nbusiest 3 1 2 122\nresting 85%\n",
+    ),
+    (
+      "turns --set 00:00 --minutes 2",
+      "00:00 back 314\n00:01 plain 10\ntotal 324\nbusiest 3 1 2 62\nresting 90%\n",
+    ),
+    (
+      "summer --set 01:59 --minutes 2",
+      "01:59 plain 0\n02:00 plain 56\ntotal 56\nbusiest 5 1 1 20\nresting 96%\n",
+    ),
+  )
+  with_night(() => {
+    expect run_command("plan {arguments} --after night") == CommandResult { stdout }
+  })
+}
+
+test "a stream that sets the time starts a minute before it, on the old digits" with scenarios {
+  with_night(() => {
+    expect run_command("steps summer --after night --set 03:00 --minutes 2 --out morning")
+      == CommandResult {}
+    expect run_command("frames morning --at 0s").stdout
+      == run_command("frames night --at 120s").stdout.replace("01:59", "02:59")
+    expect run_command("frames morning --at 56s")
+      == CommandResult { stdout: "02:59:56.000 0 30 2 31 0 0 10 35 18 39\n" }
+    expect run_command("plan summer --after morning --minutes 2") == CommandResult {
+      stdout: "03:02 back 326\n03:03 plain 10\ntotal 336\nbusiest 3 1 2 62\nresting 90%\n",
+    }
+  })
+}
+
+fn header_of(file: Str) -> Setup {
+  var unread = read_file_bytes(file) else panic("it was just written")
+  reader = stream.Reader.start(size => {
+    rest = unread.split_off(size)
+    replace(edit unread, rest)
+  }) catch _ {
+    panic("it's a whole stream")
+  }
+
+  reader.setup
+}
+
+test "the time may be set again and again, and each hand and gear starts as it was left" (
+  times: [Minute; 3],
+) with scenarios {
+  with_night(() => {
+    for time in times {
+      expect run_command("steps turns --after night --minutes 0 -o end") == CommandResult {}
+      expect run_command("steps turns --after night --set {time} -o night") == CommandResult {}
+      expect header_of("night") == Setup { ..header_of("end"), minute: time.plus(1439) }
+      expect run_command("frames night --at 60s").stdout.starts_with("{time}:00.000 ")
+    }
+  })
+}
+
+test "setting the time that's coming anyway changes nothing" with scenarios {
+  design = each("summer", "turns")
+  (start, next) = each(("02:58", "03:00"), ("23:58", "00:00"), ("23:59", "00:01"))
+  with_night(() => {
+    expect run_command("steps {design} --from {start} -o first") == CommandResult {}
+    run = "{design} --after first --minutes 3"
+    expect run_command("steps {run} -o plain") == CommandResult {}
+    expect run_command("steps {run} --set {next} -o set") == CommandResult {}
+    expect read_file_bytes("set") == read_file_bytes("plain")
+    expect run_command("plan {run} --set {next}") == run_command("plan {run}")
+  })
+}
+
+test "a jump that's too far for its flourish is refused before anything is written" with scenarios {
+  command = each("plan", "steps", "steps -o night")
+  with_night(() => {
+    write_file("week", office_week("22:01-22:09"))
+    night = read_file_bytes("night")
+    expect run_command("check week").exit_code == 0
+    expect run_command("{command} week --after night --set 22:01") == CommandResult {
+      exit_code: 1,
+      stderr: "clocks: quick: rejected: line 24 has time for 10 steps, but the dial in column 5, "
+        + "row 1 may need 21 on the way to 22:01, when the time is set from 01:59\n",
+    }
+
+    expect read_file_bytes("night") == night
+
+    // Only the flourish that lands on the new time has to fit the jump.
+    expect run_command("{command} week --after night --set 22:00 --minutes 2").exit_code == 0
+  })
+}
+
+test "--set needs a time, an earlier stream and a minute to land in" with scenarios {
+  command = each("plan", "steps")
+  (options, reason) = each(
+    ("--from 01:59 --set 03:00", "--set needs --after"),
+    ("--set 03:00", "--after"),
+    ("--after night --set 03:00 --minutes 0", "minute"),
+    ("--after night --set 24:00", "must be a time from 00:00 to 23:59"),
+    ("--after night --set 3:0", "must be a time from 00:00 to 23:59"),
+  )
+  with_night(() => {
+    outcome = run_command("{command} summer {options}")
+    expect outcome.exit_code == 2 and outcome.stdout == "" and outcome.stderr.contains(reason)
   })
 }
 

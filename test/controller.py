@@ -44,34 +44,60 @@ def records(stream, header_size, row_size):
     assert kind == b"E"
 
 
+def motors_of(stream):
+    return [struct.unpack_from("<HHB", stream, 14 + 5 * motor) for motor in range(156)]
+
+
+def gears_of(stream):
+    """Returns where a stream's header says that the hands and the motors' shafts are."""
+    motors = motors_of(stream)
+    hands = [position for position, _, _ in motors]
+    return hands, [position + steps * clockwise for position, steps, clockwise in motors]
+
+
+def drive(stream, hands, shafts, times):
+    """Drives the gears by a stream's pulses, and checks that its minutes end on these times."""
+    slack = [steps for _, steps, _ in motors_of(stream)]
+    assert slack == [11 if motor == 30 else 4 for motor in range(156)]
+
+    now, last_pulse = 0, [0] * 156
+    for ticks, rows in records(stream, 14 + 5 * 156, 20):
+        for tick, row in enumerate(rows[1:], now + 1):
+            while row:
+                motor = row.bit_length() - 1
+                row ^= 1 << motor
+                assert tick - last_pulse[motor] >= 4, f"motor {motor} is too fast at tick {tick}"
+                last_pulse[motor] = tick
+                shafts[motor] += 1 if rows[0] >> motor & 1 else -1
+                hands[motor] = min(max(hands[motor], shafts[motor] - slack[motor]), shafts[motor])
+
+        now += ticks
+        if now % 60_000 == 0:
+            time, positions = times.pop(0), [hand % 720 for hand in hands]
+            dials = [sorted(positions[i : i + 2]) for i in range(0, 156, 2)]
+            assert dials == drawn_dials(time), time
+            frame = clocks("frames", "--at", f"{now}ms", stream=stream).decode().split()
+            assert frame == [f"{time}:00.000", *map(str, positions)], time
+
+    assert not times
+
+
 stream = clocks("steps", DESIGN, "--from", "23:57", "--minutes", "5")
 assert struct.unpack_from("<4s5H", stream) == (b"CLK1", 13, 6, 720, 1000, 23 * 60 + 57)
-motors = [struct.unpack_from("<HHB", stream, 14 + 5 * motor) for motor in range(156)]
-hands = [position for position, _, _ in motors]
-slack = [steps for _, steps, _ in motors]
-shafts = [position + steps * clockwise for position, steps, clockwise in motors]
-assert slack == [11 if motor == 30 else 4 for motor in range(156)]
+hands, shafts = gears_of(stream)
+drive(stream, hands, shafts, ["23:58", "23:59", "00:00", "00:01", "00:02"])
 
-now, last_pulse = 0, [0] * 156
-times = ["23:58", "23:59", "00:00", "00:01", "00:02"]
-for ticks, rows in records(stream, 14 + 5 * 156, 20):
-    for tick, row in enumerate(rows[1:], now + 1):
-        while row:
-            motor = row.bit_length() - 1
-            row ^= 1 << motor
-            assert tick - last_pulse[motor] >= 4, f"motor {motor} is too fast at tick {tick}"
-            last_pulse[motor] = tick
-            shafts[motor] += 1 if rows[0] >> motor & 1 else -1
-            hands[motor] = min(max(hands[motor], shafts[motor] - slack[motor]), shafts[motor])
-
-    now += ticks
-    if now % 60_000 == 0:
-        time, positions = times.pop(0), [hand % 720 for hand in hands]
-        assert [sorted(positions[i : i + 2]) for i in range(0, 156, 2)] == drawn_dials(time), time
-        frame = clocks("frames", "--at", f"{now}ms", stream=stream).decode().split()
-        assert frame == [f"{time}:00.000", *map(str, positions)], time
-
-assert not times
+# The same gears go on, with no homing, as the time is set forward and then back.
+for start, times in [(2 * 60 + 59, ["03:00", "03:01"]), (1 * 60 + 59, ["02:00"])]:
+    Path("earlier").write_bytes(stream)
+    options = ["--after", "earlier", "--set", times[0], "--minutes", str(len(times))]
+    stream = clocks("steps", DESIGN, *options)
+    assert struct.unpack_from("<4s5H", stream) == (b"CLK1", 13, 6, 720, 1000, start)
+    assert gears_of(stream) == (
+        [hand % 720 for hand in hands],
+        [hand % 720 + shaft - hand for hand, shaft in zip(hands, shafts)],
+    )
+    drive(stream, hands, shafts, times)
 
 # A whole day is too many pulses for Python, so this relies on the simulation that it just checked.
 day = subprocess.Popen(
@@ -121,6 +147,8 @@ Path("scheduled").write_text(DESIGN.read_text("utf-8") + SCHEDULE, "utf-8")
 for start, turns in [
     (["--from", "11:54"], ["11:55 bloom", "11:56 plain", "11:57 plain", "11:58 plain"]),
     (["--after", "earlier"], ["11:59 plain", "12:00 lattice", "12:01 plain"]),
+    (["--after", "earlier", "--set", "08:05"], ["08:05 spiral", "08:06 plain"]),
+    (["--after", "earlier", "--set", "23:59"], ["23:59 plain", "00:00 plain"]),
 ]:
     arguments = ["scheduled", *start, "--minutes", str(len(turns))]
     stream = clocks("steps", *arguments)

@@ -58,6 +58,12 @@ expect_exit 0 "$PROGRAM" steps largest --from 19:59 --out stream
 expect_exit 0 "$PROGRAM" frames stream --at 60s
 diff expected out
 
+# So does one that sets the time, and changes every digit.
+"$PROGRAM" steps largest --from 13:47 --minutes 0 --out earlier
+expect_exit 0 "$PROGRAM" steps largest --after earlier --set 20:00 --out stream
+expect_exit 0 "$PROGRAM" frames stream --at 60s
+diff expected out
+
 # The longest schedule has a line for each time. A day of it has more pulses than 32 bits hold.
 echo schedule >> largest
 for hour in $(seq 0 23); do

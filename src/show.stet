@@ -39,7 +39,7 @@ pub type Show {
   claim rehearsal.passes(@design)
   // The coming flourish fits from the digits that are really on the wall.
   claim rehearsal.fits(@design, @design.turn_during(@minute), @leg())
-  // On the minute, every hand is on the exact step that spells the time.
+  // On the minute, every hand is on the exact step that spells the time that it last landed on.
   claim are_posed(@motors, @design.face.spell(@shown), @design.hardware)
   // All the pulses since the start really have put the hands there, and none came too fast.
   claim all_follow(@motors, @start, @sent, @design.hardware)
@@ -233,6 +233,7 @@ pub fn Show.run_minute<E>(edit self, emit: fn(Burst) fails E) {
     @minute.since_midnight == (old @minute.since_midnight + 1) % (24 * 60) and @shown == @minute
   }
 
+  claim if fails { @minute == old @minute and @shown == old @shown }
   claim @start == old @start
   claim if succeeds {
     tape.has_grown(old @sent, @sent, 60 * @design.hardware.tick_rate)

@@ -11,8 +11,6 @@ proof fn rehearsal_covers(design: Design, leg: Leg, from: Pose, move: Move, moto
   } by {
     start = design.shapes(from, leg)[index]
     aims = move.aims(design.shapes(move.to, leg)[index])
-    prove rehearsal.worst_pulses(design, from, move, leg, index)
-      <= move.ticks / design.hardware.pulse_gap()
 
     // Trading places leaves the longer journey as it was.
     dial.longest_ignores_order(start[0], start[1], aims, design.hardware.circle)

@@ -16,7 +16,26 @@ A simulated wall of two-handed dials, whose hands swirl through patterns and the
 
 To feed a wall one stream after another, use `--after`, which carries over each hand's place and each gear's slack. The stream's format is at the top of [src/stream.stet](src/stream.stet). A whole day for the lobby's 156 motors is 945 MB, and takes under a second to make.
 
-The exit code is 1 if a design or a stream is refused, and 2 for a wrong option or a file that can't be read or written.
+The exit code is 1 if a design, a stream or a new time is refused, and 2 for a wrong option or a file that can't be read or written.
+
+## Setting the time
+With `--after`, `--set HH:MM` has the first minute land on that time in place of the next one, and later minutes count on from there. It may be earlier, later or the same, and the hands needn't be put back at their start.
+
+When summer time begins, the wall goes from 01:59 to 03:00:
+
+    tmp/clocks steps designs/lobby.clocks --from 01:00 --minutes 59 --out tmp/night.steps
+    tmp/clocks steps designs/lobby.clocks --after tmp/night.steps --set 03:00 --minutes 60 --out tmp/summer.steps
+
+When it ends, the wall goes from 02:59 back to 02:00:
+
+    tmp/clocks steps designs/lobby.clocks --from 02:00 --minutes 59 --out tmp/night.steps
+    tmp/clocks steps designs/lobby.clocks --after tmp/night.steps --set 02:00 --minutes 60 --out tmp/winter.steps
+
+Where the clocks go back an hour sooner, end the night's stream on 01:59, and use `--set 01:00`.
+
+- The first minute is as long as any other, and has the flourish that lands on the new time on any day. The wall rests on the digits that it shows, and a `hold` or `spin` at the flourish's start keeps them.
+- The stream starts at the minute before the new time, so `frames` begins summer.steps at 02:59:00.000, with the hands still spelling 01:59.
+- `check` only judges a flourish from the minute before its own, and a jump may be farther. So it's judged again on the jump, and if it's too fast for that, the run is refused before anything is written. Give it longer moves, or schedule another flourish for that time. `plan` with the same options gives the same refusal.
 
 ## Writing a design
 Start from [designs/lobby.clocks](designs/lobby.clocks). Angles are degrees clockwise from twelve o'clock, and `#` starts a comment.
@@ -59,12 +78,12 @@ Added to the lobby's design, this gives quiet nights, a flourish every five minu
 - A range includes both ends and may cross midnight. `every N`, from 1 to 1440, keeps its first time and each Nth after it.
 - Each time goes to the first line that has it. A line's names take turns over the times that it wins, beginning with the first name at the range's start, alike every day.
 - Every time needs a line, and every line has to win a time. No two flourishes may share a name, and none may be named `every`.
-- A flourish is judged only on the times that it lands on. `check` calls one that has none `not scheduled`, and it stops nothing, so drafts can stay in the design.
+- A flourish is judged only on the times that it lands on. `check` calls one that has none `not scheduled`, and it stops nothing, so drafts can stay in the design, as long as they're well formed.
 
 `steps` and `play` follow the schedule, and `--after` may go on with another one, or none.
 
 ## A plan
-`plan` takes `--from` or `--after` as `steps` does, and covers a day unless it's given `--minutes`. With the schedule above, `--from 11:58 --minutes 3` prints:
+`plan` takes `--from`, `--after` and `--set` as `steps` does, and covers a day unless it's given `--minutes`. With the schedule above, `--from 11:58 --minutes 3` prints:
 
     11:59 plain 1096
     12:00 lattice 281546
@@ -94,6 +113,8 @@ These hold for every design and however long the wall runs. They're claims on th
 | No two pulses of a motor are closer than its top speed allows, even across moves and minutes. | `Show`, `Hardware.pulse_gap` |
 | The simulated wall starts as it's set up, and follows each burst of pulses just as if it took them one at a time. | `Wall.new`, `Wall.run`, `Wall.positions` |
 | A show with no rejected flourish resumes from such a wall exactly when that has stopped on the minute, on this design's digits, with the same size, steps and slack, and no motor partway across its slack. It starts at the time that the wall had reached, with each hand and gear as it was left. | `Wall.setup`, `Show.resume` |
+| Setting the time is accepted exactly when the flourish that lands on the new time fits, by the rule above, from the digits that the wall shows. The coming minute then lands on the new time, and the rules above hold for it as for any other. | `Show.set_time`, `Show` |
+| Setting the time changes no hand or gear. Setting the time that was coming anyway is never refused, and changes nothing. That the commands pass `--set` on, and write the header from the result, is only tested. | `Show.set_time`, `Show.setup` |
 | A frame falls due exactly when the stream reaches its time. Writing it out is only tested. | `Camera.watch` |
 
 ## Where the proofs stop
@@ -102,8 +123,8 @@ These hold for every design and however long the wall runs. They're claims on th
 - **They suppose the gear in [src/track.stet](src/track.stet),** which has just the slack that the design gives it and never misses a pulse. A real wall also has to start as the stream's header says.
 
 ## What's only tested, or checked as it runs
-- The whole program is tested by test/controller.py, which drives its own gears from a real stream, and then checks the frames of a whole day against the drawn digits. It also works out a plan from a scheduled stream's own pulses, and compares that with `plan`'s.
-- On generated flourishes, the number and direction of each motor's pulses in each move are compared with a model that works from the designer's numbers.
-- Whose turn it is without a schedule, the rest before each flourish, the order of its moves, ties between pairings, the numbers in a verdict, and which line or time a schedule's refusal names are tested.
+- The whole program is tested by test/controller.py, which drives its own gears from a real stream, and then checks the frames of a whole day against the drawn digits. It keeps the same gears going while the time is set forward and back. It also works out a plan from a scheduled stream's own pulses, with and without `--set`, and compares that with `plan`'s.
+- On generated flourishes, the number and direction of each motor's pulses in each move are compared with a model that works from the designer's numbers, with and without setting the time.
+- Whose turn it is without a schedule, the rest before each flourish, the order of its moves, which digits a `hold` or `spin` keeps, ties between pairings, the numbers in a verdict, and which line or time a schedule's refusal names are tested.
 - The commands, each frame's time and which tick it shows, the pictures and `play`, including jumps of the clock, are tested.
 - That each pattern has a shape for every dial, each motor has a slack, and each time in a schedule has one of the design's flourishes, is checked whenever a design is read.

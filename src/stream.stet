@@ -12,6 +12,9 @@
 // A row has a bit for each motor, lowest first, and is padded to whole 32-bit words. Dials are in
 // reading order, and dial n has the motors 2n and 2n + 1.
 //
+// The hands needn't spell the starting time. If a stream sets the time, it starts at the minute
+// before the new one, with the hands as the earlier stream left them.
+//
 // Each record, including the header, is followed by the CRC-32 of all the records so far, so a
 // reader notices one that's damaged, lost or repeated before it acts on it.
 import crc

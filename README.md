@@ -97,34 +97,37 @@ A minute's line has the time that it lands on, its flourish, and the pulses of a
 That schedule takes the lobby's day from 408 million pulses to 37 million, and from 43% resting to 90%.
 
 ## What's proved
-These hold for every design and however long the wall runs. They're claims on the code that makes the real stream.
+These hold for every design and however long the wall runs, within the limits in the next section. They're claims on the code that makes the real stream.
 
 | Rule | Claims on |
 |-|-|
 | A schedule's lines are accepted exactly when each wins a time and every time has a line. Each time then gets the flourish whose turn it is on the first line that has it. | `Schedule.new` |
-| A flourish is judged on just the times that the schedule gives it, or on all 1,440 if there's no schedule. It's "not scheduled" exactly when it has none. Otherwise it's accepted exactly when it lasts a minute at most, and at those times each move has time for every moving dial's longer travel plus its larger slack. No show starts with a rejected flourish. | `judge`, `Show` |
-| In each minute, however the show started, every motor gets as many pulses as the flourish that's scheduled to land on the next needs. | `Design.turn_during`, `Show.run_minute` |
-| For each minute, a plan counts just the pulses that the stream would send each motor, and leaves the motors as the stream would. Adding up and printing those counts is only tested. | `Show.count_minute`, `Show.run_minute` |
-| An accepted flourish always has time for its pulses, however the hands have traded places or last turned. Working out a minute's pulses never panics. | `turn_motors`, `Show.skip_minute` |
-| A minute has exactly a minute's ticks, and ends with every hand on its exact step in the next minute's digits. Each move ends on its own pattern or digits. | `Show`, `Show.run_minute`, `run_move`, `Design.shapes` |
-| In a move, each hand goes in the direction and with the turns that go with its angle. Interchangeable hands take the pairing that needs less travel, and distinct ones never trade places. | `run_move`, `Move.aims`, `pair`, `travel` |
-| Every hand that moves takes its last step on the move's last tick, and the others get no pulse. The vector loop spreads each motor's pulses evenly. | `run_move`, `interleave` |
-| Slack never builds up. All the pulses since the start, driven one at a time through the gears, leave each hand and gear just where the controller believes it is. | `Show` |
+| A flourish is accepted exactly when it *fits* at every time that it's judged on, starting from the minute before. It fits if it lasts a minute at most, and each move has time for every moving dial's longer travel plus its larger slack. | `judge` |
+| A flourish is judged on just the times that the schedule gives it, and is "not scheduled" exactly when it has none. Without a schedule, it's judged on all 1,440. | `judge` |
+| No run starts with a rejected flourish. | `Show` |
+| Once a run has started, every move has time for its pulses, however the hands have traded places or last turned. Making a minute's pulses never crashes. | `turn_motors`, `Show.skip_minute` |
+| In each minute, however the run started, every motor gets just as many pulses as the scheduled flourish needs. | `Design.turn_during`, `Show.run_minute` |
+| For each minute, a plan counts just the pulses that the stream would send each motor. Adding up those counts is only tested. | `Show.count_minute`, `Show.run_minute` |
+| A minute has exactly a minute's ticks, and ends with every hand on its exact step in the new time's digits. Each move ends on its own pattern or digits. | `Show`, `Show.run_minute`, `run_move`, `Design.shapes` |
+| Each hand takes the direction and the extra turns that are written with the angle that it goes to. Interchangeable hands take the pairing that needs less travel, and distinct ones never trade places. | `run_move`, `Move.aims`, `pair`, `travel` |
+| Every hand that moves takes its last step on the move's last tick, and the others get no pulse. Each motor's pulses are spread evenly over the move. | `run_move`, `interleave` |
+| Slack never builds up an error. All the pulses since a stream's start leave each hand and gear just where they're meant to be. | `Show` |
 | No two pulses of a motor are closer than its top speed allows, even across moves and minutes. | `Show`, `Hardware.pulse_gap` |
-| The simulated wall starts as it's set up, and follows each burst of pulses just as if it took them one at a time. | `Wall.new`, `Wall.run`, `Wall.positions` |
-| A show with no rejected flourish resumes from such a wall exactly when that has stopped on the minute, on this design's digits, with the same size, steps and slack, and no motor partway across its slack. It starts at the time that the wall had reached, with each hand and gear as it was left. | `Wall.setup`, `Show.resume` |
-| Setting the time is accepted exactly when the flourish that lands on the new time fits, by the rule above, from the digits that the wall shows. The coming minute then lands on the new time, and the rules above hold for it as for any other. | `Show.set_time`, `Show` |
-| Setting the time changes no hand or gear. Setting the time that was coming anyway is never refused, and changes nothing. That the commands pass `--set` on, and write the header from the result, is only tested. | `Show.set_time`, `Show.setup` |
-| A frame falls due exactly when the stream reaches its time. Writing it out is only tested. | `Camera.watch` |
+| The simulated wall, which `frames`, `play` and `--after` use, moves just as the gears would if they took its pulses one at a time. | `Wall.new`, `Wall.run`, `Wall.positions` |
+| With an accepted design, `--after` goes on exactly when the earlier stream has the same size, steps and slack, and ends on the minute, on this design's digits, with no motor partway across its slack. The run starts at that time, with each hand and gear as it was left. | `Wall.setup`, `Show.resume` |
+| `--set` is accepted exactly when the new time's flourish fits, starting from the digits that the wall shows. Passing `check` doesn't promise that. The first minute then lands on the new time, and keeps the rules above. | `Show.set_time`, `Show` |
+| Setting the time changes no hand or gear. Setting the time that was coming anyway is never refused, and changes nothing. | `Show.set_time`, `Show.setup` |
+| Frames keep pace with the stream. The proved part is that the count of frames never runs ahead of the simulated wall's time. That each frame is really taken, and what it shows, are only tested. | `Camera.watch` |
 
 ## Where the proofs stop
 - **They begin with the design as it was read.** Reading it, including its schedule's lines and names, working out a pattern's angles and rounding them to steps are only tested. So is putting the right glyph in each place of the face, though the glyphs are proved to fill the wall.
-- **They end at `send`,** in [src/tape.stet](src/tape.stet), which notes each burst for the claims. That it passes each one on, and that none goes around it, are only tested. So are the stream's bytes and checksums, and reading them back for `frames` and `--after`.
+- **They leave out the commands.** That `--from`, `--after`, `--set` and `--minutes` reach the proved code, and that its answers are printed correctly, are only tested.
+- **They end before the stream is written,** at `send` in [src/tape.stet](src/tape.stet). That the file gets just the proved pulses, with the right header and checksums, is only tested. So is reading it back and giving all of its pulses to the simulated wall, which `frames` and the step from one stream to the next rely on.
 - **They suppose the gear in [src/track.stet](src/track.stet),** which has just the slack that the design gives it and never misses a pulse. A real wall also has to start as the stream's header says.
 
 ## What's only tested, or checked as it runs
 - The whole program is tested by test/controller.py, which drives its own gears from a real stream, and then checks the frames of a whole day against the drawn digits. It keeps the same gears going while the time is set forward and back. It also works out a plan from a scheduled stream's own pulses, with and without `--set`, and compares that with `plan`'s.
 - On generated flourishes, the number and direction of each motor's pulses in each move are compared with a model that works from the designer's numbers, with and without setting the time.
 - Whose turn it is without a schedule, the rest before each flourish, the order of its moves, which digits a `hold` or `spin` keeps, ties between pairings, the numbers in a verdict, and which line or time a schedule's refusal names are tested.
-- The commands, each frame's time and which tick it shows, the pictures and `play`, including jumps of the clock, are tested.
+- Each frame's time, the pictures and `play`, including jumps of the clock, are tested.
 - That each pattern has a shape for every dial, each motor has a slack, and each time in a schedule has one of the design's flourishes, is checked whenever a design is read.

@@ -157,6 +157,19 @@ test "a stream doesn't replace its design, or go to a terminal" with scenarios {
   })
 }
 
+test "a stream doesn't replace the earlier one that it follows" with scenarios {
+  with_night(() => {
+    night = read_file_bytes("night")
+    expect run_command("steps summer --after night --set 03:00 --out {each("night", "./night")}")
+      == CommandResult {
+        exit_code: 1,
+        stderr: "clocks: the stream would overwrite the earlier stream\n",
+      }
+
+    expect read_file_bytes("night") == night
+  })
+}
+
 test "frames reports a stream that ends too soon" with scenarios {
   with_designs(() => {
     expect run_command("steps small --from 12:00 -o stream") == CommandResult {}

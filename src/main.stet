@@ -86,6 +86,22 @@ fn check(file: Path) -> u8 {
 }
 
 fn write_steps(file: Path, options: Steps) {
+  // A stream is never saved over a file that was read to make it.
+  claim before io.save_or_print(target) {
+    if target is some(output) {
+      every io.read_text(input) returned _ { io.is_same_file(input, output) returned false }
+        and every io.reader(input) returned _ { io.is_same_file(input, output) returned false }
+    }
+  }
+
+  claim never uses files except [
+    io.read_text,
+    io.reader,
+    io.Reader.fill,
+    io.is_same_file,
+    io.save_or_print,
+  ]
+
   out = options.out?.path()
   if out is some(path) and io.is_same_file(file, path) {
     fail Refusal { message: "the stream would overwrite its design" }

@@ -13,6 +13,7 @@
 7. Each time of day gets exactly the flourish that the schedule gives it, however the run is started or split into streams.
 8. A plan's numbers are exactly those of the stream that `steps` makes with the same options, including `--set`.
 9. Setting the time needs no homing: the new stream starts with each hand and gear just as the earlier one left it.
+10. A run of `steps` never replaces a file that it reads.
 
 ## Other rules
 - The clock has 24 hours and leading zeros. A stream counts minutes straight on, with no summer time. `play` follows the local time, and jumps to it at the end of a minute if they differ by more than a frame, which is 40 ms, or are in different minutes.

@@ -103,8 +103,14 @@ fn write_steps(file: Path, options: Steps) {
   ]
 
   out = options.out?.path()
-  if out is some(path) and io.is_same_file(file, path) {
-    fail Refusal { message: "the stream would overwrite its design" }
+  if out is some(path) {
+    if io.is_same_file(file, path) {
+      fail Refusal { message: "the stream would overwrite its design" }
+    }
+
+    if options.after is some(earlier) and io.is_same_file(earlier.path(), path) {
+      fail Refusal { message: "the stream would overwrite the earlier stream" }
+    }
   }
 
   if out is none and Terminal.is_terminal(:output) {

@@ -236,11 +236,11 @@ test "a stream that follows another moves just as one long stream would" with sc
     write_file("swirl", wall_with(["move 9s 100 + 20 x cw", "land 9s ccw, cw"]))
     expect run_command("steps swirl --from 23:58 --minutes 4 -o whole") == CommandResult {}
     expect run_command("steps swirl --from 23:58 --minutes 3 -o part") == CommandResult {}
-    expect run_command("steps swirl --after part -o part") == CommandResult {}
+    expect run_command("steps swirl --after part -o rest") == CommandResult {}
     expect run_command("steps swirl --from 00:01 -o fresh") == CommandResult {}
 
     whole = run_command("frames whole").stdout
-    expect run_command("frames part").stdout.lines() == whole.lines().last_items(601)
+    expect run_command("frames rest").stdout.lines() == whole.lines().last_items(601)
     expect run_command("frames fresh").stdout.lines() != whole.lines().last_items(601)
   })
 }
@@ -478,11 +478,12 @@ test "the time may be set again and again, and each hand and gear starts as it w
   times: [Minute; 3],
 ) with scenarios {
   with_night(() => {
-    for time in times {
-      expect run_command("steps turns --after night --minutes 0 -o end") == CommandResult {}
-      expect run_command("steps turns --after night --set {time} -o night") == CommandResult {}
-      expect header_of("night") == Setup { ..header_of("end"), minute: time.plus(1439) }
-      expect run_command("frames night --at 60s").stdout.starts_with("{time}:00.000 ")
+    for turn, time in times {
+      (earlier, next) = if turn % 2 == 0 { ("night", "day") } else { ("day", "night") }
+      expect run_command("steps turns --after {earlier} --minutes 0 -o end") == CommandResult {}
+      expect run_command("steps turns --after {earlier} --set {time} -o {next}") == CommandResult {}
+      expect header_of(next) == Setup { ..header_of("end"), minute: time.plus(1439) }
+      expect run_command("frames {next} --at 60s").stdout.starts_with("{time}:00.000 ")
     }
   })
 }
@@ -501,10 +502,10 @@ test "setting the time that's coming anyway changes nothing" with scenarios {
 }
 
 test "a jump that's too far for its flourish is refused before anything is written" with scenarios {
-  command = each("plan", "steps", "steps -o night")
+  command = each("plan", "steps", "steps -o kept")
   with_night(() => {
     write_file("week", office_week("22:01-22:09"))
-    night = read_file_bytes("night")
+    write_file("kept", "an old stream")
     expect run_command("check week").exit_code == 0
     expect run_command("{command} week --after night --set 22:01") == CommandResult {
       exit_code: 1,
@@ -512,7 +513,7 @@ test "a jump that's too far for its flourish is refused before anything is writt
         + "row 1 may need 21 on the way to 22:01, when the time is set from 01:59\n",
     }
 
-    expect read_file_bytes("night") == night
+    expect read_file("kept") == "an old stream"
 
     // Only the flourish that lands on the new time has to fit the jump.
     expect run_command("{command} week --after night --set 22:00 --minutes 2").exit_code == 0

@@ -45,6 +45,24 @@ if [ -w /dev/full ]; then
   expect_full_disk plan "$lobby" --from 12:00
 fi
 
+# Whatever the two options call it, the earlier stream isn't replaced. A copy of it may be.
+mkdir streams
+"$PROGRAM" steps "$lobby" --from 01:58 --out streams/night
+cp streams/night copy
+ln -s streams/night symbolic
+ln streams/night hard
+ln -s streams folder
+names="streams/night streams/../streams/night symbolic hard folder/night"
+for after in $names; do
+  for target in $names; do
+    expect_exit 1 "$PROGRAM" steps "$lobby" --after "$after" --set 03:00 --out "$target"
+    expect_text err 'would overwrite the earlier stream'
+    cmp "$after" copy
+  done
+done
+expect_exit 0 "$PROGRAM" steps "$lobby" --after streams/night --out copy
+"$PROGRAM" steps "$lobby" --after streams/night | cmp - copy
+
 expect_exit 0 "$PROGRAM" --help
 expect_text out usage
 

@@ -102,6 +102,17 @@ test "a design that's wrong or missing is reported" with scenarios {
   })
 }
 
+test "a decimal comma is refused, and not read as two hands' angles" with scenarios {
+  with_designs(() => {
+    write_file("comma", wall_with(["move 5s 90 + 7,5 x", "land 5s"]))
+    expect run_command("check comma") == CommandResult {
+      exit_code: 1,
+      stderr: "clocks: line 26: a comma can't be between two digits, so write decimals with a point, "
+        + "or put a space after the comma\n",
+    }
+  })
+}
+
 test "a damaged design is judged or refused, and never panics" (position: u16, new_byte: u8?) {
   var bytes = wall_with(["move 5s 9 + 2 x, y cw", "spin 9s cw 1", "land 5s"]).into_bytes()
   index = Int(position) % bytes.size

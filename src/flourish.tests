@@ -71,6 +71,41 @@ test "words that a move would ignore are mistakes" {
   expect mistake_in("leap 5s") == "expected move, spin, hold or land, not 'leap'"
 }
 
+test "wherever a move has a decimal point, a comma in its place is refused as one" (
+  whole: u8,
+  fraction: u8,
+) {
+  line = each(
+    "move {whole}.{fraction}s 90",
+    "move 5s {whole}.{fraction}",
+    "move 5s 90 - {whole}.{fraction} radius cw",
+    "move 5s 90, -{whole}.{fraction} x",
+    "spin {whole}.{fraction}s cw 1",
+    "spin 5s cw {whole}.{fraction}",
+    "hold {whole}.{fraction}s",
+    "land {whole}.{fraction}s",
+    "land 5s ccw, cw {whole}.{fraction}",
+  )
+
+  // A schedule that leaves the flourish a draft makes no difference.
+  rest = each("", "flourish g\n  land 2s\nschedule\n  00:00-23:59 g")
+  expect Design.read(wall_with([line.replace(".", ","), "land 5s"]) + rest) fails outline.Mistake {
+    line: some(26),
+    message: "a comma can't be between two digits, so write decimals with a point, or put a space after the comma",
+  }
+}
+
+test "any other comma parts the two hands, and a comment may have any" {
+  (line, spaced) = each(
+    ("move 5s 7.5 x,90", "move 5s 7.5 x, 90"),
+    ("move 5s 90,-90", "move 5s 90, -90"),
+    ("move 5s 90 ,270", "move 5s 90, 270"),
+    ("spin 5s cw 1,ccw 1", "spin 5s cw 1, ccw 1"),
+    ("move 5s 90, 270  # not 90,270", "move 5s 90, 270"),
+  )
+  expect moves_of([line, "land 5s"]) == moves_of([spaced, "land 5s"])
+}
+
 test "an angle that overflows is a mistake" {
   expect mistake_in("move 5s 1e308 x") == "this angle is too large to work out"
 }

@@ -61,7 +61,7 @@ Start from [designs/lobby.clocks](designs/lobby.clocks). Angles are degrees cloc
 | `hold 2s` | Stay still |
 | `land 6s` | Go to the next minute's digits, where every flourish has to end |
 
-A comma separates the two hands, and without one they both do the same. In a `move` or a `land`, a hand goes the nearest way unless it's given `cw` or `ccw`, which may be followed by a number of extra turns. A move's angle is a sum of numbers and of multiples of `x`, `y` (upward), `radius` and `bearing`, with spaces between the words. Those say where a dial is from the middle of the wall, in dials or, for `bearing`, in degrees.
+A comma separates the two hands, and without one they both do the same. Decimals have a point, and a comma directly between two digits is refused, so write `7.5` or `90, 270`. In a `move` or a `land`, a hand goes the nearest way unless it's given `cw` or `ccw`, which may be followed by a number of extra turns. A move's angle is a sum of numbers and of multiples of `x`, `y` (upward), `radius` and `bearing`, with spaces between the words. Those say where a dial is from the middle of the wall, in dials or, for `bearing`, in degrees.
 
 ## A schedule
 Added to the lobby's design, this gives quiet nights, a flourish every five minutes by day, and a special one at noon.

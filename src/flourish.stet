@@ -55,6 +55,13 @@ pub fn Flourish.read(section: Section, grid: Grid, hardware: Hardware) -> Flouri
 }
 
 fn read_move(line: Line, from: Pose, grid: Grid, hardware: Hardware) -> Move {
+  if line.words.any(word => has_comma_between_digits(word)) {
+    fail line.mistake(
+      "a comma can't be between two digits, so write decimals with a point, "
+        + "or put a space after the comma"
+    )
+  }
+
   [verb, length, ..] = line.words else fail line.mistake("expected a move such as 'land 5s'")
   ticks = read_ticks(line, length, hardware.tick_rate)
   rest = line.words[2..].join(" ")
@@ -74,6 +81,14 @@ fn read_move(line: Line, from: Pose, grid: Grid, hardware: Hardware) -> Move {
   }
 
   Move { line: line.number, ticks, to, ways }
+}
+
+fn has_comma_between_digits(word: Str) -> Bool {
+  for at in 1..word.size - 1 {
+    if word[at] == ',' and word[at - 1].is_digit() and word[at + 1].is_digit() { return true }
+  }
+
+  false
 }
 
 fn has_turns(way: Way) -> Bool {

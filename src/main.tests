@@ -104,7 +104,7 @@ test "a design that's wrong or missing is reported" with scenarios {
 
 test "a decimal comma is refused, and not read as two hands' angles" with scenarios {
   with_designs(() => {
-    write_file("comma", wall_with(["move 5s 90 + 7,5 x", "land 5s"]))
+    write_file("comma", wall_with([each("move 5s 90 + 7,5 x", "move 5s 90,270"), "land 5s"]))
     expect run_command("check comma") == CommandResult {
       exit_code: 1,
       stderr: "clocks: line 26: a comma can't be between two digits, so write decimals with a point, "

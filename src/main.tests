@@ -113,6 +113,18 @@ test "a decimal comma is refused, and not read as two hands' angles" with scenar
   })
 }
 
+test "no dial turns to reach an angle that it's already on" with scenarios {
+  (first, second) =
+    each(("90 + 3.6 x + 7.9 y", "3.6 x + 7.9 y + 90"), ("6.6 x + 8.7 y", "6.6 x + 8.7 y - 360"))
+  with_designs(() => {
+    start = lobby.cut_text("flourish wave").0 + "flourish f\n  move 5s {first}\n"
+    write_file("still", start + "  hold 1s\n  land 5s\n")
+    write_file("again", start + "  move 1s {second} ccw\n  land 5s\n")
+    expect run_command("plan again --from 00:00 --minutes 1")
+      == run_command("plan still --from 00:00 --minutes 1")
+  })
+}
+
 test "a damaged design is judged or refused, and never panics" (position: u16, new_byte: u8?) {
   var bytes = wall_with(["move 5s 9 + 2 x, y cw", "spin 9s cw 1", "land 5s"]).into_bytes()
   index = Int(position) % bytes.size

@@ -63,6 +63,10 @@ done
 expect_exit 0 "$PROGRAM" steps "$lobby" --after streams/night --out copy
 "$PROGRAM" steps "$lobby" --after streams/night | cmp - copy
 
+# A day of the lobby's stream keeps the same bytes.
+"$PROGRAM" steps "$lobby" --from 00:00 --minutes 1440 | cksum > out
+expect_text out '126868471 944587883'
+
 expect_exit 0 "$PROGRAM" --help
 expect_text out usage
 

@@ -14,6 +14,8 @@
 8. A plan's numbers are exactly those of the stream that `steps` makes with the same options, including `--set`.
 9. Setting the time needs no homing: the new stream starts with each hand and gear just as the earlier one left it.
 10. A run of `steps` never replaces a file that it reads.
+11. One angle always gets one step, however it's written.
+12. The lobby's streams keep exactly the same bytes.
 
 ## Other rules
 - The clock has 24 hours and leading zeros. A stream counts minutes straight on, with no summer time. `play` follows the local time, and jumps to it at the end of a minute if they differ by more than a frame, which is 40 ms, or are in different minutes.
@@ -31,7 +33,7 @@
 - A flourish is rejected if it lasts over a minute, or if a move lacks time for a dial's longer travel plus the larger of its two slacks. That's cautious on purpose, so some that would always fit are rejected. Of the times that need the most steps, a rejection names the first, counting from 00:01.
 - Each move runs at one speed, so a design's top speed has to be one that a motor can start, stop and reverse at.
 - The top speed is rounded down to one step in a whole number of ticks, so `speed 300` with `ticks 1000` allows 250.
-- An angle is rounded to the nearest step. A move's length has to be a whole number of ticks, to the microsecond, so with `ticks 3` a tick can be written as 0.333333s.
+- A move's length has to be a whole number of ticks, to the microsecond, so with `ticks 3` a tick can be written as 0.333333s.
 - Exactly half a turn goes clockwise. Slack doesn't count as travel in a pairing. If both pairings need the same travel, the one whose longer journey is shorter wins, and then the one that doesn't trade.
 - Pulses that take up slack are spread over the move with the others, so a reversing hand starts a little late.
 - With `--from`, hand 1 starts on each shape's first angle, and every gear has last turned clockwise.

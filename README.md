@@ -63,6 +63,11 @@ Start from [designs/lobby.clocks](designs/lobby.clocks). Angles are degrees cloc
 
 A comma separates the two hands, and without one they both do the same. Decimals have a point, and a comma directly between two digits is refused, so write `7.5` or `90, 270`. In a `move` or a `land`, a hand goes the nearest way unless it's given `cw` or `ccw`, which may be followed by a number of extra turns. A move's angle is a sum of numbers and of multiples of `x`, `y` (upward), `radius` and `bearing`, with spaces between the words. Those say where a dial is from the middle of the wall, in dials or, for `bearing`, in degrees.
 
+An angle goes to its nearest step, in shapes and moves alike. If it's exactly halfway, it goes to the clockwise one, so with 720 steps 63.75 is step 128 and -0.25 is step 0. Sums are worked out exactly, so reordering one or adding whole turns changes no step. There are three limits:
+- A number's digits after the 24th decimal place are ignored.
+- A `radius` or a `bearing` that no decimal gives exactly, such as the square root of 2, is taken to about 13 places. It's the same for a dial in every sum.
+- A number or an angle beyond about 1.8e308 is a mistake.
+
 ## A schedule
 Added to the lobby's design, this gives quiet nights, a flourish every five minutes by day, and a special one at noon.
 
@@ -129,6 +134,7 @@ These hold for every design and however long the wall runs, within the limits in
 ## What's only tested, or checked as it runs
 - The whole program is tested by test/controller.py, which drives its own gears from a real stream, and then checks the frames of a whole day against the drawn digits. It keeps the same gears going while the time is set forward and back. It also works out a plan from a scheduled stream's own pulses, with and without `--set`, and compares that with `plan`'s.
 - On generated flourishes, the number and direction of each motor's pulses in each move are compared with a model that works from the designer's numbers, with and without setting the time.
+- On generated shapes and sums, the step is compared with exact arithmetic, on and beside halfway. A day of the lobby's stream is compared with a checksum.
 - Whose turn it is without a schedule, the rest before each flourish, the order of its moves, which digits a `hold` or `spin` keeps, ties between pairings, the numbers in a verdict, and which line or time a schedule's refusal names are tested.
 - Each frame's time, the pictures and `play`, including jumps of the clock, are tested.
 - That each pattern has a shape for every dial, each motor has a slack, and each time in a schedule has one of the design's flourishes, is checked whenever a design is read.

@@ -1,28 +1,105 @@
-// Angles as a designer writes them, in degrees clockwise from twelve o'clock.
+// Angles as a designer writes them, in degrees clockwise from twelve o'clock. They're worked out in
+// whole numbers, so that no way of writing one can change its step.
+import big { Integer }
 import ./dial { Circle, Position }
 import ./outline { Line }
 
-pub fn read_number(line: Line, word: Str) -> F64 {
-  if word.to_float() is some(number) and number.is_finite() { return number }
-  fail line.mistake("expected a number, not '{word}'")
+// A written number keeps this many decimal places, and what it's multiplied by this many binary
+// ones.
+const places = 24
+const binary_places = 46
+
+const ten = Integer.from_int(10)
+const one_degree = ten.pow(places).shl(binary_places)
+const half_turn = one_degree.mul_int(180)
+const whole_turn = one_degree.mul_int(360)
+
+// No number that can be written is as large as this.
+const too_many_degrees = one_degree.shl(1024)
+
+// A number, in units of its last decimal place.
+pub type Number { units: Integer }
+
+pub fn Number.one() -> Number { Number { units: ten.pow(places) } }
+
+pub fn Number.negated(self) -> Number { Number { units: @units.neg() } }
+
+// Reads a number such as 90, -.25 or 1.5e2.
+pub fn Number.read(line: Line, word: Str) -> Number {
+  roughly = word.to_float() else fail line.mistake("expected a number, not '{word}'")
+
+  // Any other number that fits a float has an exponent that's safe to work with.
+  if roughly == 0.0 { return Number { units: Integer.from_int(0) } }
+
+  (mantissa, exponent) = word.lower_ascii().cut('e')
+  (whole, fraction) = mantissa.trim_chars(ascii_set("+-")).cut('.')
+  power = (exponent else "0").to_int() else panic("a float's exponent is a whole number")
+  digits = whole + (fraction else "")
+
+  var units = Integer.from_int(0)
+  for at in 0..whole.size + power + places {
+    digit = if at < digits.size { Int(digits[at] - '0') } else { 0 }
+    units = units.mul_int(10).add_int(digit)
+  }
+
+  Number { units: if roughly < 0.0 { units.neg() } else { units } }
 }
 
-pub fn nearest_step(degrees: F64, circle: Circle) -> Position {
-  require degrees.is_finite()
+pub type Angle { units: Integer }
 
+pub fn Angle.zero() -> Angle { Angle { units: Integer.from_int(0) } }
+
+// Returns this many degrees for each of `amount`. That's exact for halves, and any other amount is
+// off by the same tiny part whichever number it's multiplied by.
+pub fn Number.degrees(self, amount: F64 = 1.0) -> Angle {
+  require amount.abs() <= 65_535.0
+
+  scaled = (amount * F64(1 << binary_places)).to_int() else panic("62 bits fit an Int")
+  Angle { units: @units.mul_int(scaled) }
+}
+
+pub fn Angle.plus(self, other: Angle) -> Angle { Angle { units: @units.add(other.units) } }
+
+pub fn Angle.is_too_large(self) -> Bool {
+  @units.magnitude.compare(too_many_degrees.magnitude) >= 0
+}
+
+// An angle that's halfway between two steps goes to the clockwise one.
+pub fn Angle.nearest_step(self, circle: Circle) -> Position {
   claim result < circle
 
-  steps = (degrees.floor_mod(360.0) * F64(circle) / 360.0).round()
-  u16((steps.to_int() else panic("a finite angle has a step")).floor_mod(circle))
+  steps = @units.mul_int(circle).add(half_turn).div_rem_floor(whole_turn)?.quotient
+  step = steps?.div_rem_floor(Integer.from_int(circle))?.remainder.to_int()
+  u16(step else panic("a turn and a circle aren't 0"))
+}
+
+fn step_of(degrees: Str, circle: Circle) -> Position {
+  Number.read(Line { number: 1, words: [] }, degrees).degrees().nearest_step(circle)
 }
 
 test "an angle is rounded to a step within one turn" {
-  expect [90.0, -90.0, 450.0, 1.0, 359.9].map(degrees => nearest_step(degrees, 200))
+  expect ["90", "-90", "450", "1", "359.9"].map(degrees => step_of(degrees, 200))
     == [50, 150, 50, 1, 0]
 }
 
 test "on any circle, a step is within half a step of its angle" (tenths: i16, circle: Circle) {
   // This counts in 3,600ths of a step, so it's exact.
-  error = 3600 * Int(nearest_step(F64(tenths) / 10.0, circle)) - Int(tenths) * circle
+  error = 3600 * Int(step_of("{tenths}e-1", circle)) - Int(tenths) * circle
   expect (error + 1800).floor_mod(3600 * circle) <= 3600
+}
+
+test "an angle that's halfway goes to the clockwise step, and one that's a hair short doesn't" {
+  expect ["63.75", "-0.25", "359.75", "-296.25", "-0.75"].map(degrees => step_of(degrees, 720))
+    == [128, 0, 0, 128, 719]
+  expect step_of("63.749999999999999999999999", 720) == 127
+  expect step_of("-0.250000000000000000000001", 720) == 719
+  expect step_of("0.0054931640625", 32_768) == 1
+}
+
+test "a number is the same in any of its forms, up to the last place that's kept" {
+  (tiny, same) = ("0.0000000000000000000000009", "63.7500000000000000000000009")
+  expect step_of(each("+63.75", "063.750", ".6375E+2", "6375.e-2", same), 720) == 128
+  expect step_of(each("0", "-0", "0e999999999999999999999", "-1e-999999999999", tiny), 720) == 0
+  expect step_of("360000000000000000000000000063.75", 720) == 128
+  expect step_of("1e308", 360) == 280
 }

@@ -1,5 +1,5 @@
 // The designer's digit shapes, and how they're laid out to spell the time.
-import ./angle
+import ./angle { Number }
 import ./dial { Circle, Position }
 import ./hardware { Count, Grid, max_count }
 import ./minute { Minute }
@@ -129,8 +129,8 @@ fn read_shapes(design: Outline, circle: Circle) -> Map<Char, Shape> {
     name = read_name(line, word)
     if shapes.has(name) { fail line.mistake("the shape '{name}' is given twice") }
     shapes[name] = [
-      angle.nearest_step(angle.read_number(line, first), circle),
-      angle.nearest_step(angle.read_number(line, second), circle),
+      Number.read(line, first).degrees().nearest_step(circle),
+      Number.read(line, second).degrees().nearest_step(circle),
     ]
   }
 

@@ -1,6 +1,5 @@
 // A flourish is a series of moves that leads from one minute's digits to the next's.
 import time
-import ./angle
 import ./dial { Aim, Way }
 import ./face { Face, Shape }
 import ./formula { Formula }
@@ -145,9 +144,9 @@ fn read_pattern(
   for dial in 0..grid.dials() {
     var shape: Shape = [0, 0]
     for hand, formula in formulas {
-      degrees = formula.degrees(grid, dial)
-      if not degrees.is_finite() { fail line.mistake("this angle is too large to work out") }
-      shape[hand] = angle.nearest_step(degrees, hardware.circle)
+      angle = formula.angle(grid, dial)
+      if angle.is_too_large() { fail line.mistake("this angle is too large to work out") }
+      shape[hand] = angle.nearest_step(hardware.circle)
     }
 
     shapes.push(shape)

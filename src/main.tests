@@ -77,6 +77,25 @@ test "check judges each flourish on its own times, and leaves drafts alone" with
   })
 }
 
+test "one move of over a minute gets the same verdict as two that add up to it" with scenarios {
+  moves = each("spin 90s cw 1", "spin 45s cw 1\n  spin 45s cw 1")
+  (lines, exit_code, verdict) = each(
+    ("00:00-23:59 plain", u8(0), "not scheduled"),
+    ("12:00 slow\n  00:00-23:59 plain", u8(1), "rejected: its moves add up to more than a minute"),
+  )
+  with_designs(() => {
+    start = office.cut_text("flourish quick").0
+    write_file("long", start + "flourish slow\n  {moves}\n  land 3s\n" + schedule_of([lines]))
+    expect run_command("check long") == CommandResult {
+      exit_code,
+      stdout: "plain: accepted, and uses up to 23% of a motor's steps\nslow: {verdict}\n",
+    }
+
+    expect run_command("steps long --from 09:00 -o stream").exit_code == exit_code
+    expect run_command("plan long --from 09:00 --minutes 1").exit_code == exit_code
+  })
+}
+
 test "a schedule that leaves out a time is refused" with scenarios {
   with_designs(() => {
     write_file("gap", office + schedule_of(["08:00-18:00 wave", "18:02-07:58 plain"]))

@@ -91,3 +91,23 @@ test "without a schedule, a flourish is judged even when it isn't its turn" {
   // The first of two never lands on a time that ends in 0.
   expect verdict_on(wall_with(["land 0.3s"]) + "flourish g\n  land 2s") is :too_fast(_)
 }
+
+// The hundredths of a second in a move, up to the 36,000 years that a time can be.
+type Hundredths = Int where 1 <= it <= (1 << 60) / 10_000
+
+test "only a flourish's whole length counts against it, however its moves share that out" (
+  lengths: List<Hundredths>,
+  landing: Hundredths,
+) {
+  moves = lengths.map(length => "hold {10 * length}ms") + ["land {10 * landing}ms"]
+  lines = moves.map(move => move[..])
+  is_too_long = lengths.sum(length => i128(length)) + landing > 6000
+  expect (verdict_on(wall_with(lines)) == :too_long) == is_too_long
+  expect (verdict_at("12:00", lines) == :too_long) == is_too_long
+  expect verdict_at("12:00 g", lines) == :not_scheduled
+}
+
+test "the longest moves at the highest tick rate are still just too long" {
+  text = wall_with(List.filled(1000, "land 36000y")).replace("ticks 100", "ticks 65535")
+  expect verdict_on(text) == :too_long
+}

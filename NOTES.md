@@ -29,11 +29,11 @@
 - Without a schedule, flourishes take turns in the order that they're written, beginning again with the first during 00:00.
 - The wall holds the time until a flourish has just long enough left to end on the minute.
 - With a schedule, a flourish is judged on just the times that it lands on, even those outside the run that's asked for. One that has none is "not scheduled" and stops nothing, even if a line names it and its turn never comes. Without a schedule, each is judged on all 1,440 minutes, even those that aren't its turn.
-- A draft has to be well formed, so a mistake in its lines, or a missing `land`, refuses the design. It may be too long or too fast.
+- A draft has to be well formed, so a mistake in its lines, or a missing `land`, refuses the design. It may be too long or too fast, even in a single move.
 - A flourish is rejected if it lasts over a minute, or if a move lacks time for a dial's longer travel plus the larger of its two slacks. That's cautious on purpose, so some that would always fit are rejected. Of the times that need the most steps, a rejection names the first, counting from 00:01.
 - Each move runs at one speed, so a design's top speed has to be one that a motor can start, stop and reverse at.
 - The top speed is rounded down to one step in a whole number of ticks, so `speed 300` with `ticks 1000` allows 250.
-- A move's length has to be a whole number of ticks, to the microsecond, so with `ticks 3` a tick can be written as 0.333333s.
+- A move's length has to be more than 0s and a whole number of ticks, to the microsecond, so with `ticks 3` a tick can be written as 0.333333s. One of over about 36,500 years can't be read as a time.
 - Exactly half a turn goes clockwise. Slack doesn't count as travel in a pairing. If both pairings need the same travel, the one whose longer journey is shorter wins, and then the one that doesn't trade.
 - Pulses that take up slack are spread over the move with the others, so a reversing hand starts a little late.
 - With `--from`, hand 1 starts on each shape's first angle, and every gear has last turned clockwise.

@@ -5,7 +5,6 @@ import ./face { Face, Shape }
 import ./formula { Formula }
 import ./hardware { Grid, Hardware, max_count }
 import ./outline { Line, Section }
-import ./stepper { Ticks }
 
 pub type Pose = old_time | pattern(List<Shape>) | new_time
 
@@ -15,7 +14,10 @@ pub fn Pose.suits(self, layout: Face) -> Bool {
   shapes.size == layout.grid.dials() and face.are_on_circle(shapes, layout.circle)
 }
 
-pub data Move { line: Int, ticks: Ticks, to: Pose, ways: [Way; 2] }
+// The ticks in a move as it's written. Whether that's too many is for the rehearsal to say.
+pub type Length = Int where it >= 1
+
+pub data Move { line: Int, ticks: Length, to: Pose, ways: [Way; 2] }
 
 // Whichever hand goes to a shape's first position takes the first way.
 pub fn Move.aims(self, shape: Shape) -> [Aim; 2] {
@@ -27,7 +29,7 @@ pub fn Move.aims(self, shape: Shape) -> [Aim; 2] {
 pub data Flourish { name: Text, moves: List<Move> }
   where moves.size > 0 and moves[moves.size - 1].to is :new_time
 
-pub fn Flourish.ticks(self) -> Int { @moves.sum(move => Int(move.ticks)) }
+pub fn Flourish.ticks(self) -> i128 { @moves.sum(move => i128(move.ticks)) }
 
 // The pose that the wall is in when this many of the moves are done.
 pub spec fn Flourish.pose_after(self, done: Int) -> Pose {
@@ -94,19 +96,17 @@ fn has_turns(way: Way) -> Bool {
   way is :clockwise(turns) | :counterclockwise(turns) and turns > 0
 }
 
-fn read_ticks(line: Line, word: Str, tick_rate: Int) -> Ticks {
+fn read_ticks(line: Line, word: Str, tick_rate: Int) -> Length {
   length =
     time.parse_duration(word) else fail line.mistake("expected a time such as 2.5s, not '{word}'")
-  if not (0s < length <= 1m) {
-    fail line.mistake("a move takes more than 0s, and at most 60s")
-  }
+  if length <= 0s { fail line.mistake("a move takes more than 0s") }
 
   // The length was only read to the microsecond, and a tick needn't be a whole number of those.
-  millionths = length.micros() * tick_rate
+  millionths = i128(length.micros()) * tick_rate
   ticks = (millionths + 500_000) / 1_000_000
   is_within_a_microsecond = (ticks * 1_000_000 - millionths).abs() < tick_rate
   if not is_within_a_microsecond { fail line.mistake("{word} isn't a whole number of ticks") }
-  i32(ticks)
+  Int(ticks)
 }
 
 // What a line says about one hand: the words of its angle, if any, and then its way.

@@ -28,14 +28,15 @@ test "a flourish that doesn't end on the time is a mistake" {
     == "'f' has to end on the time, so it needs a 'land'"
 }
 
-test "a move lasts a whole number of ticks, up to a minute" {
-  expect mistake_in(each("land 0s", "land 61s")) == "a move takes more than 0s, and at most 60s"
+test "a move lasts a whole number of ticks, however long it is" {
+  expect mistake_in(each("land 0s", "land -61s")) == "a move takes more than 0s"
+  expect mistake_in("land 90.005s") == "90.005s isn't a whole number of ticks"
   expect mistake_in("land 15ms") == "15ms isn't a whole number of ticks"
   expect mistake_in("land soon") == "expected a time such as 2.5s, not 'soon'"
-  expect mistake_in("land 60s") == "none"
+  expect mistake_in(each("land 60s", "land 61s")) == "none"
 }
 
-fn ticks_in(length: Str, tick_rate: Int) -> Ticks? {
+fn ticks_in(length: Str, tick_rate: Int) -> Length? {
   read_ticks(Line { number: 1, words: [] }, length, tick_rate) catch _ { none }
 }
 
@@ -58,7 +59,7 @@ test "at any tick rate, every whole number of ticks can be written, and no half 
   number: u32,
 ) {
   ticks = Int(number) % (60 * tick_rate) + 1
-  expect ticks_in(in_seconds(ticks, tick_rate), tick_rate) == i32(ticks)
+  expect ticks_in(in_seconds(ticks, tick_rate), tick_rate) == ticks
   expect ticks_in(in_seconds(2 * ticks - 1, 2 * tick_rate), tick_rate) is none
 }
 

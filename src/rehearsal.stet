@@ -59,7 +59,7 @@ pub spec fn fits(design: Design, place: Int, leg: Leg) -> Bool {
   require 0 <= place < design.flourishes.size
 
   flourish = design.flourishes[place]
-  flourish.moves.sum(move => Int(move.ticks)) <= 60 * design.hardware.tick_rate
+  flourish.moves.sum(move => i128(move.ticks)) <= 60 * design.hardware.tick_rate
     and every done, move in flourish.moves {
       has_steps_for(design, leg, flourish.pose_after(done), move)
     }

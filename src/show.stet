@@ -247,7 +247,7 @@ pub fn Show.run_minute<E>(edit self, emit: fn(Burst) fails E) {
   // If `emit` fails, the show stays on its minute, since no flourish was judged from anywhere else.
   var motors = copy @motors, sent = @sent
   (leg, flourish) = (@leg(), @design.flourishes[@design.turn_during(@minute)])
-  rest = 60 * @design.hardware.tick_rate - flourish.ticks()
+  rest = 60 * @design.hardware.tick_rate - Int(flourish.ticks())
   if rest > 0 {
     tape.send(:rest(rest), edit sent, emit)
     proof posed_on_circle(motors, @design.face.spell(leg.from), @design.hardware)
@@ -261,7 +261,7 @@ pub fn Show.run_minute<E>(edit self, emit: fn(Burst) fails E) {
     invariant tape.has_grown(
       @sent,
       sent,
-      rest + flourish.moves[..done].sum(each => Int(each.ticks)),
+      rest + flourish.moves[..done].sum(each => i128(each.ticks)),
     )
 
     invariant motors == outcome_of(@design, leg, flourish.moves[..done], @motors).motors
@@ -314,7 +314,11 @@ pub fn Show.count_minute(edit self) -> Cost {
   // Nothing was sent, so the record of what has been starts again from here.
   (@start, @sent) = (proof_only(motors), proof_only(motors.map(_ => Track())))
   (@motors, @minute, @shown) = (motors, leg.to, leg.to)
-  Cost { flourish: flourish.name, pulses, rest: 60 * @design.hardware.tick_rate - flourish.ticks() }
+  Cost {
+    flourish: flourish.name,
+    pulses,
+    rest: 60 * @design.hardware.tick_rate - Int(flourish.ticks()),
+  }
 }
 
 // Whether the move has time for both of a dial's hands, from where they really are.
@@ -397,6 +401,7 @@ fn run_move<E>(
   emit: fn(Burst) fails E,
 ) {
   proved require can_run(design, leg, move, motors), sent.size == motors.size
+  proved require move.ticks <= 60 * design.hardware.tick_rate
 
   claim are_posed(motors, design.shapes(move.to, leg), design.hardware)
   claim if succeeds { tape.has_grown(old sent, sent, move.ticks) }
@@ -421,11 +426,11 @@ fn run_move<E>(
     panic("the rehearsal accepted a move that's too fast")
   }
 
-  send_pulses(pulses, motors, move.ticks, edit sent, emit)
+  send_pulses(pulses, motors, i32(move.ticks), edit sent, emit)
   prove every i, count in pulses {
     track.pulse_count(sent[i]) == track.pulse_count((old sent)[i]) + count
   } by {
-    track.count_spread((old sent)[i], count, motors[i].direction, move.ticks)
+    track.count_spread((old sent)[i], count, motors[i].direction, i32(move.ticks))
   }
 
   prove every i, count in pulses {
@@ -444,7 +449,7 @@ fn run_move<E>(
       motors[i],
       travel,
       count,
-      move.ticks,
+      i32(move.ticks),
       design.hardware.circle,
       design.hardware.pulse_gap(),
     )

@@ -79,9 +79,7 @@ fn tighten_on(edit design: Design, leg: Leg) {
 
 fn make_up(edit design: Design, shortfall: rehearsal.Shortfall) {
   for edit move in design.flourishes[0].moves {
-    if move.line == shortfall.line {
-      move.ticks = i32(shortfall.needed * design.hardware.pulse_gap())
-    }
+    if move.line == shortfall.line { move.ticks = shortfall.needed * design.hardware.pulse_gap() }
   }
 }
 

@@ -1,7 +1,10 @@
 // These tests run the real main on a simulated machine.
+import crc
 import tasks
+import unix { SignalKind }
 import server/scenarios {
-  CommandResult, move_clock, read_file, read_file_bytes, run_command, start_command, write_file,
+  CommandResult, main_host, move_clock, read_file, read_file_bytes, run_command, start_command,
+  write_file,
 }
 import ./hardware { Count }
 import ./samples { lobby, office, schedule_of, wall_with }
@@ -209,6 +212,47 @@ test "a stream doesn't replace the earlier one that it follows" with scenarios {
       }
 
     expect read_file_bytes("night") == night
+  })
+}
+
+// Every file on the machine, including hidden ones, with its checksum.
+fn all_files() -> List<(Text, u32)> {
+  main_host()
+    .edit_disk(disk => disk.files.map((name, bytes) => (copy name, crc.crc32(0, bytes))))
+    .sorted()
+}
+
+type Percent = Int where 0 <= it <= 100
+
+test "whenever steps is told to stop, it fails and changes no file, unless the stream is saved" (
+  progress: Percent,
+  has_old_file: Bool,
+) with scenarios {
+  signal = each(SignalKind.int, SignalKind.term, SignalKind.hup)
+  sync_time = each(1ms, 20s)
+  command = "steps turns --after night --minutes 30 --out day"
+  with_night(() => {
+    scenarios.set_disk_fault(:slow(sync_time))
+    started = Clock.monotonic()
+    expect run_command(command) == CommandResult {}
+    (length, finished) = (Clock.monotonic() - started, all_files())
+    if has_old_file { write_file("day", "an old stream") } else { scenarios.remove_file("day") }
+    before = all_files()
+
+    process = start_command(command)
+    _ = tasks.sleep(length * progress / 100)
+    process.signal(signal)
+
+    // A call to the fake disk takes 2 ms, and the one that's under way may be the rename.
+    _ = tasks.sleep(3ms)
+    is_saved = all_files() == finished
+
+    // On a slow disk, whoever sent the signal may lose patience and send another.
+    _ = tasks.sleep(1s)
+    if process.exit_code() is none { process.signal(signal) }
+
+    expect process.wait_for_exit(2 * sync_time) == if is_saved { 0 } else { 128 + signal.number }
+    expect all_files() == if is_saved { finished } else { before }
   })
 }
 

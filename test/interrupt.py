@@ -8,17 +8,17 @@ from pathlib import Path
 
 DESIGN = Path(__file__).parent.parent / "designs" / "lobby.clocks"
 FOLDER = Path("streams")
+OLD = b"an old stream"
+SIGNALS = [signal.SIGINT, signal.SIGTERM, signal.SIGHUP]
+
+# A script that's run in the background may ignore some of these, and so would its children.
+for sign in SIGNALS:
+    signal.signal(sign, signal.SIG_DFL)
 
 
-def start(minutes, *options):
-    command = [os.environ["PROGRAM"], "steps", DESIGN, "--from", "00:00", "--minutes", str(minutes)]
-
-    # A script that's run in the background ignores Ctrl-C, and so would its children.
-    return subprocess.Popen(
-        [*command, *options],
-        stdout=subprocess.PIPE,
-        preexec_fn=lambda: signal.signal(signal.SIGINT, signal.SIG_DFL),
-    )
+def start(*options):
+    command = [os.environ["PROGRAM"], "steps", DESIGN, "--from", "00:00", "--minutes", "14400"]
+    return subprocess.Popen([*command, *options], stdout=subprocess.PIPE)
 
 
 def stop(process, sign):
@@ -29,10 +29,28 @@ def stop(process, sign):
         process.kill()
 
 
-# Ten days take several seconds, so the signal comes while they're being written.
+def sizes():
+    return {file.name: file.stat().st_size for file in FOLDER.iterdir()}
+
+
 FOLDER.mkdir()
-process = start(14_400, "--out", FOLDER / "day.steps")
-while process.poll() is None and not any(file.stat().st_size for file in FOLDER.iterdir()):
-    time.sleep(0.001)
-stop(process, signal.SIGINT)
-assert not list(FOLDER.iterdir()), list(FOLDER.iterdir())
+Path("link").symlink_to(FOLDER / "old.steps")
+(FOLDER / "old.steps").write_bytes(OLD)
+os.mkfifo("pipe")
+unread = os.open("pipe", os.O_RDONLY | os.O_NONBLOCK)
+
+for sign in SIGNALS:
+    # Ten days take several seconds, so the signal comes while they're being written.
+    for out in [FOLDER / "day.steps", FOLDER / "old.steps", "link"]:
+        process = start("--out", out)
+        while process.poll() is None and sum(sizes().values()) == len(OLD):
+            time.sleep(0.001)
+        stop(process, sign)
+        assert sizes() == {"old.steps": len(OLD)}, (sign, out, sizes())
+        assert (FOLDER / "old.steps").read_bytes() == OLD
+
+    # It stops just as promptly if it's stuck on a pipe that nobody reads.
+    for options in [[], ["--out", "/dev/stdout"], ["--out", "pipe"]]:
+        process = start(*options)
+        time.sleep(0.2)
+        stop(process, sign)

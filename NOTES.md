@@ -13,7 +13,7 @@
 7. Each time of day gets exactly the flourish that the schedule gives it, however the run is started or split into streams.
 8. A plan's numbers are exactly those of the stream that `steps` makes with the same options, including `--set`.
 9. Setting the time needs no homing: the new stream starts with each hand and gear just as the earlier one left it.
-10. A run of `steps` never replaces a file that it reads.
+10. A run of `steps` never replaces a file that it reads, and one that's refused or interrupted leaves the folder as it was.
 11. One angle always gets one step, however it's written.
 12. The lobby's streams keep exactly the same bytes.
 
@@ -39,7 +39,7 @@
 - With `--from`, hand 1 starts on each shape's first angle, and every gear has last turned clockwise.
 - `--after` refuses a stream whose wall has another size, steps or slack, or that doesn't end on this design's digits. The schedule and the flourishes may differ.
 - `plan` refuses the designs, earlier streams and new times that `steps` does, before it prints anything. If no motor gets a pulse, they all tie, so it prints `busiest 1 1 1 0`.
-- `--out` replaces its file only once the stream is whole. If `steps` is interrupted, what it had written stays in a hidden file beside it, until the next stream is saved under that name.
+- While `steps` saves a file, a signal that comes after the whole stream has taken the file's name is too late, and the run succeeds. One that comes while the disk is syncing waits for that, even if it's repeated. SIGINT stops a save even in a script's background job, but SIGHUP doesn't under `nohup`.
 - `play` looks at the terminal's size only when it starts.
 - Steps, ticks, speed, slack, turns, columns and rows are each kept in 16 bits, so none can be above 65,535.
 - `frames` includes a stream's first and last moments, and nothing later. A frame between two ticks has its own time, rounded down to a millisecond, and the hands of the earlier tick. On damage, it stops after the frames of the records before it.

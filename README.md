@@ -18,6 +18,8 @@ To feed a wall one stream after another, use `--after`, which carries over each 
 
 The exit code is 1 if a design, a stream or a new time is refused, and 2 for a wrong option or a file that can't be read or written.
 
+`--out` replaces its file only once the stream is whole. On Ctrl-C, SIGTERM or SIGHUP, `steps` removes what it had written, leaves any old file as it was, and ends by that signal. A crash or SIGKILL may leave a hidden file beside it, until the next stream is saved under that name.
+
 ## Setting the time
 With `--after`, `--set HH:MM` has the first minute land on that time in place of the next one, and later minutes count on from there. It may be earlier, later or the same, and the hands needn't be put back at their start.
 
@@ -136,5 +138,6 @@ These hold for every design and however long the wall runs, within the limits in
 - On generated flourishes, the number and direction of each motor's pulses in each move are compared with a model that works from the designer's numbers, with and without setting the time.
 - On generated shapes and sums, the step is compared with exact arithmetic, on and beside halfway. A day of the lobby's stream is compared with a checksum.
 - Whose turn it is without a schedule, the rest before each flourish, the order of its moves, which digits a `hold` or `spin` keeps, ties between pairings, the numbers in a verdict, and which line or time a schedule's refusal names are tested.
+- That an interrupted `steps` leaves the folder as it was is tested with a signal at drawn moments on a simulated disk, and with real signals by test/interrupt.py.
 - Each frame's time, the pictures and `play`, including jumps of the clock, are tested.
 - That each pattern has a shape for every dial, each motor has a slack, and each time in a schedule has one of the design's flourishes, is checked whenever a design is read.

@@ -6,6 +6,7 @@ import zone
 import ./camera { Camera, FrameRate }
 import ./design { Design }
 import ./frame
+import ./interrupt { Interrupted }
 import ./live
 import ./minute { Minute, minutes_per_day }
 import ./outline { Mistake }
@@ -98,6 +99,7 @@ fn write_steps(file: Path, options: Steps) {
     io.read_text,
     io.reader,
     io.Reader.fill,
+    io.stat,
     io.is_same_file,
     io.save_or_print,
   ]
@@ -118,9 +120,25 @@ fn write_steps(file: Path, options: Steps) {
   }
 
   var show = start_show(read_design(file), options.from, options.after, options.set)
+
+  // A pipe or a device has nothing to clean up, and a write that's stuck there can't be canceled.
+  if out is some(path) and io.stat(path)?.kind is none | some(:file) {
+    interrupt.cancel_at_signal(() => write_stream(edit show, options.minutes, out))
+  } else {
+    write_stream(edit show, options.minutes, out)
+  }
+}
+
+fn write_stream(edit show: Show, minutes: Size, out: Path?) {
   io.save_or_print(out, add => {
     var writer = stream.Writer.start(show.setup(), add)
-    for _ in 0..options.minutes { show.run_minute(burst => writer.write(burst, add)) }
+    for _ in 0..minutes {
+      show.run_minute(burst => {
+        interrupt.stop_if_canceled()
+        writer.write(burst, add)
+      })
+    }
+
     writer.finish(add)
   })
 }
@@ -221,6 +239,10 @@ fn main() -> u8 {
       live.NeedsTerminal(size) =>
         report(1, "this wall needs a terminal of {size.columns} columns and {size.lines} lines")
       zone.UnknownZone(error) => report(2, "{error}")
+      Interrupted(interrupted) => {
+        Signals.exit_with_signal(interrupted.signal)
+        interrupted.signal.exit_code()
+      }
       NoAnswer(_) => report(2, "the wait for a frame was interrupted")
       io.Error(error) => report(2, "{error}")
     }

@@ -135,6 +135,37 @@ test "a decimal comma is refused, and not read as two hands' angles" with scenar
   })
 }
 
+// The office's wall, with just one flourish.
+fn office_with(moves: [Str]) -> Text {
+  "{office.cut_text("flourish plain").0}flourish f\n  {moves.join("\n  ")}\n"
+}
+
+test "other commas, and those in comments, are accepted" with scenarios {
+  with_designs(() => {
+    moves = ["move 5s 90, 270  # not 90,270", "move 5s 7.5 x,90", "spin 5s cw 1,ccw 1", "land 5s"]
+    write_file("commas", office_with(moves))
+    expect run_command("check commas")
+      == CommandResult { stdout: "f: accepted, and uses up to 26% of a motor's steps\n" }
+  })
+}
+
+test "a stream of halfway angles outlasts an attempt to overwrite it, and can be followed"
+    with scenarios {
+  with_designs(() => {
+    write_file("ties", office_with([
+      "move 5s 32.6 + 0.4 x + 90, 6 x - 3",
+      "move 5s 90 + 0.4 x - 360 + 32.6 cw, 357 + 6 x cw",
+      "land 5s",
+    ]))
+    expect run_command("steps ties --from 01:58 --out first") == CommandResult {}
+    expect run_command("steps ties --after first --set 03:00 --out ./first").exit_code == 1
+    expect run_command("frames first --at 55s")
+      == CommandResult { stdout: "01:58:55.000 58 20 59 20 20 0 1 21 21 2\n" }
+    expect run_command("plan ties --after first --minutes 1")
+      == CommandResult { stdout: "02:00 f 203\ntotal 203\nbusiest 3 1 1 44\nresting 75%\n" }
+  })
+}
+
 test "no dial turns to reach an angle that it's already on" with scenarios {
   (first, second) =
     each(("90 + 3.6 x + 7.9 y", "3.6 x + 7.9 y + 90"), ("6.6 x + 8.7 y", "6.6 x + 8.7 y - 360"))

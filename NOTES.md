@@ -1,7 +1,7 @@
 # Notes
 
 ## Open questions
-- What should `--set` do if the new time's flourish is too fast for the jump? A flourish that fits from 02:59 to 03:00 may not fit from 01:59, and the ticket doesn't say. For now rule 2 wins, so that run is refused with exit code 1, though `check` accepts the design. The other choices are to slow the flourish down, or to use another.
+None.
 
 ## Rules that must always hold
 1. At the end of each minute, every hand is on the exact step that spells the time, under any schedule, and also when the time is set.

@@ -14,11 +14,13 @@ A simulated wall of two-handed dials, whose hands swirl through patterns and the
     tmp/clocks frames tmp/first.steps --format braille --at 60s
     tmp/clocks frames tmp/first.steps --format pgm --at 100s > tmp/wave.pgm
 
-To feed a wall one stream after another, use `--after`, which carries over each hand's place and each gear's slack. `--out` may replace an old stream, but it's refused if it's the design or the `--after` stream, under any name or link. The stream's format is at the top of [src/stream.stet](src/stream.stet). A whole day for the lobby's 156 motors is 945 MB, and takes under a second to make.
+To feed a wall one stream after another, use `--after`, which carries over each hand's place and each gear's slack. If any motor's slack has changed in the design, `--after` refuses, so put the hands back at their start and use `--from`.
+
+The stream's format is at the top of [src/stream.stet](src/stream.stet). A whole day for the lobby's 156 motors is 945 MB, and takes under a second to make.
 
 The exit code is 1 if a design, a stream or a new time is refused, and 2 for a wrong option or a file that can't be read or written.
 
-`--out` replaces its file only once the stream is whole. On Ctrl-C, SIGTERM or SIGHUP, `steps` removes what it had written, leaves any old file as it was, and ends by that signal. A crash or SIGKILL may leave a hidden file beside it, until the next stream is saved under that name.
+`--out` may replace an old stream, but it's refused if it's the design or the `--after` stream, under any name or link. It replaces its file only once the stream is whole. On Ctrl-C, SIGTERM or SIGHUP, `steps` removes what it had written, leaves any old file as it was, and ends by that signal. A crash or SIGKILL may leave a hidden file beside it, until the next stream is saved under that name.
 
 ## Setting the time
 With `--after`, `--set HH:MM` has the first minute land on that time in place of the next one, and later minutes count on from there. It may be earlier, later or the same, and the hands needn't be put back at their start.
@@ -37,7 +39,12 @@ Where the clocks go back an hour sooner, end the night's stream on 01:59, and us
 
 - The first minute is as long as any other, and has the flourish that lands on the new time on any day. The wall rests on the digits that it shows, and a `hold` or `spin` at the flourish's start keeps them.
 - The stream starts at the minute before the new time, so `frames` begins summer.steps at 02:59:00.000, with the hands still spelling 01:59.
-- `check` only judges a flourish from the minute before its own, and a jump may be farther. So it's judged again on the jump, and if it's too fast for that, the run is refused before anything is written. Give it longer moves, or schedule another flourish for that time. `plan` with the same options gives the same refusal.
+- `check` only judges a flourish from the minute before its own, and a jump may be farther. So it's judged again on the jump, and if it's too fast for that, the run is refused before anything is written. Give it longer moves, or schedule another flourish for that time. `plan` with the same options gives the same refusal, so try both of the year's changes with `plan` beforehand, and again whenever the design changes:
+
+      tmp/clocks steps designs/lobby.clocks --from 01:59 --minutes 0 --out tmp/trial.steps
+      tmp/clocks plan designs/lobby.clocks --after tmp/trial.steps --set 03:00 --minutes 1
+      tmp/clocks steps designs/lobby.clocks --from 02:59 --minutes 0 --out tmp/trial.steps
+      tmp/clocks plan designs/lobby.clocks --after tmp/trial.steps --set 02:00 --minutes 1
 
 ## Writing a design
 Start from [designs/lobby.clocks](designs/lobby.clocks). Angles are degrees clockwise from twelve o'clock, and `#` starts a comment.

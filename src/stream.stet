@@ -3,7 +3,7 @@
 //   Header   "CLK1", and 16 bits each for the columns, the rows, the steps in a turn, the ticks in a
 //            second and the starting time in minutes since midnight. Then for each motor, 16 bits
 //            for its hand's position, 16 for its slack, and a byte that's 1 if it last turned
-//            clockwise, or else 0.
+//            clockwise, or else 0. For a motor with no slack, that byte means nothing.
 //   Rest     "R", and 32 bits for a number of ticks in which nothing moves, a minute's at most.
 //   Pulses   "P", 32 bits for a number of ticks up to 1,024, a row of directions with 1 for
 //            clockwise, and a row of pulses for each tick.

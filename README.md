@@ -74,7 +74,7 @@ A comma separates the two hands, and without one they both do the same. Decimals
 
 An angle goes to its nearest step, in shapes and moves alike. If it's exactly halfway, it goes to the clockwise one, so with 720 steps 63.75 is step 128 and -0.25 is step 0. Sums are worked out exactly, so reordering one or adding whole turns changes no step. There are three limits:
 - A number's digits after the 24th decimal place are ignored.
-- A `radius` or a `bearing` that no decimal gives exactly, such as the square root of 2, is taken to about 13 places. It's the same for a dial in every sum.
+- A `radius` or a `bearing` that no decimal gives exactly, such as the square root of 2, is taken to about 11 decimal places or more. It's the same for a dial in every sum.
 - A number or an angle beyond about 1.8e308 is a mistake.
 
 ## A schedule

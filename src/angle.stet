@@ -98,7 +98,10 @@ test "an angle that's halfway goes to the clockwise step, and one that's a hair 
 
 test "a number is the same in any of its forms, up to the last place that's kept" {
   (tiny, same) = ("0.0000000000000000000000009", "63.7500000000000000000000009")
-  expect step_of(each("+63.75", "063.750", ".6375E+2", "6375.e-2", same), 720) == 128
+  expect step_of(
+    each("+63.75", "063.750", ".6375E+2", "6375.e-000000000000000000000002", same),
+    720,
+  ) == 128
   expect step_of(each("0", "-0", "0e999999999999999999999", "-1e-999999999999", tiny), 720) == 0
   expect step_of("360000000000000000000000000063.75", 720) == 128
   expect step_of("1e308", 360) == 280

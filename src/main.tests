@@ -259,6 +259,7 @@ test "whenever steps is told to stop, it fails and changes no file, unless the s
   progress: Percent,
   has_old_file: Bool,
 ) with scenarios {
+  set_time_limit(120s)
   signal = each(SignalKind.int, SignalKind.term, SignalKind.hup)
   sync_time = each(1ms, 20s)
   command = "steps turns --after night --minutes 30 --out day"

@@ -14,7 +14,7 @@ A simulated wall of two-handed dials, whose hands swirl through patterns and the
     tmp/clocks frames tmp/first.steps --format braille --at 60s
     tmp/clocks frames tmp/first.steps --format pgm --at 100s > tmp/wave.pgm
 
-To feed a wall one stream after another, use `--after`, which carries over each hand's place and each gear's slack. If any motor's slack has changed in the design, `--after` refuses, so put the hands back at their start and use `--from`.
+To feed a wall one stream after another, use `--after`, which carries over each hand's place and each gear's slack. The flourishes and the schedule may differ, but `--after` refuses a stream whose wall has another size, steps or slack, or that doesn't end on this design's digits. So if any motor's slack has changed in the design, put the hands back at their start and use `--from`.
 
 The stream's format is at the top of [src/stream.stet](src/stream.stet). A whole day for the lobby's 156 motors is 945 MB, and takes under a second to make.
 
@@ -77,6 +77,8 @@ An angle goes to its nearest step, in shapes and moves alike. If it's exactly ha
 - A `radius` or a `bearing` that no decimal gives exactly, such as the square root of 2, is taken to about 11 decimal places or more. It's the same for a dial in every sum.
 - A number or an angle beyond about 1.8e308 is a mistake.
 
+A flourish is rejected if it lasts over a minute, or if a move lacks time for a dial's longer travel plus the larger of its two slacks. That's cautious on purpose, so some that would always fit are rejected.
+
 ## A schedule
 Added to the lobby's design, this gives quiet nights, a flourish every five minutes by day, and a special one at noon.
 
@@ -92,7 +94,7 @@ Added to the lobby's design, this gives quiet nights, a flourish every five minu
 - A range includes both ends and may cross midnight. `every N`, from 1 to 1440, keeps its first time and each Nth after it.
 - Each time goes to the first line that has it. A line's names take turns over the times that it wins, beginning with the first name at the range's start, alike every day.
 - Every time needs a line, and every line has to win a time. No two flourishes may share a name, and none may be named `every`.
-- A flourish is judged only on the times that it lands on. `check` calls one that has none `not scheduled`, and it stops nothing, so drafts can stay in the design, as long as they're well formed.
+- A flourish is judged only on the times that it lands on, where without a schedule it's judged on all 1,440. `check` calls one that has none `not scheduled`, and it stops nothing, so drafts can stay in the design, as long as they're well formed.
 
 `steps` and `play` follow the schedule, and `--after` may go on with another one, or none.
 

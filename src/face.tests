@@ -1,4 +1,4 @@
-import ./samples { at, small_wall }
+import ./samples { at, small_start, small_wall }
 
 fn mistake_after(before: Str, after: Str) -> Text {
   _ = Face.read(Outline.read(small_wall.replace(before, after)), 360) catch e { return "{e}" }
@@ -6,8 +6,11 @@ fn mistake_after(before: Str, after: Str) -> Text {
 }
 
 test "the time is spelled in reading order" {
-  two_rows =
-    small_wall.replace("i j\n", "i j\n  j i h g f e d c b a\n").replace("  ·", "  ·a\n  b·")
+  two_rows = small_start + """
+    glyphs 0 1 2 3 4 5 6 7 8 9 :
+      a b c d e f g h i j ·a
+      j i h g f e d c b a b·
+    """
   face = Face.read(Outline.read(two_rows), 360)
   expect face.grid == Grid { columns: 6, rows: 2 }
   expect face.spell(at("19:47")).map(shape => shape[0])

@@ -1,6 +1,6 @@
 import ./design { Design }
 import ./hardware { Count }
-import ./samples { wall_with }
+import ./samples { schedule_with_fallback, wall_with }
 
 fn moves_of(lines: [Str]) -> List<Move> { Design.read(wall_with(lines)).flourishes[0].moves }
 
@@ -89,7 +89,7 @@ test "wherever a move has a decimal point, a comma in its place is refused as on
   )
 
   // A schedule that leaves the flourish a draft makes no difference.
-  rest = each("", "flourish g\n  land 2s\nschedule\n  00:00-23:59 g")
+  rest = each("", schedule_with_fallback([]))
   expect Design.read(wall_with([line.replace(".", ","), "land 5s"]) + rest) fails outline.Mistake {
     line: some(26),
     message: "a comma can't be between two digits, so write decimals with a point, or put a space after the comma",

@@ -7,11 +7,13 @@ import server/scenarios {
   write_file,
 }
 import ./hardware { Count }
-import ./samples { lobby, office, schedule_of, wall_with }
+import ./samples {
+  flourish_of, lobby, long_flourishes, office, office_wall, plain_flourish, schedule_of, wall_with,
+}
 
 fn with_designs(scene: fn()) {
   small = wall_with(["land 2s"])
-  hasty = small + "flourish dash\n  land 1s\n"
+  hasty = small + flourish_of("dash", ["land 1s"])
   scenarios.run(
     main,
     autostart: false,
@@ -34,7 +36,7 @@ test "check gives a verdict on each flourish" with scenarios {
 
 test "check fails even if only an earlier flourish is rejected" with scenarios {
   with_designs(() => {
-    write_file("slow", wall_with(["hold 31s", "land 30s"]) + "flourish g\n  land 2s\n")
+    write_file("slow", wall_with(["hold 31s", "land 30s"]) + flourish_of("g", ["land 2s"]))
     expect run_command("check slow") == CommandResult {
       exit_code: 1,
       stdout: "f: rejected: its moves add up to more than a minute\n"
@@ -45,7 +47,7 @@ test "check fails even if only an earlier flourish is rejected" with scenarios {
 
 // The office's week, with a draft that's too long, and a quick flourish for these times.
 fn office_week(quick_times: Str) -> Text {
-  office + "flourish draft\n  hold 60s\n  land 2s\n" + schedule_of([
+  office + flourish_of("draft", ["hold 60s", "land 2s"]) + schedule_of([
     "12:00 noon",
     "08:00-18:00 every 15 wave back",
     "{quick_times} quick",
@@ -87,8 +89,8 @@ test "one move of over a minute gets the same verdict as two that add up to it" 
     ("12:00 slow\n  00:00-23:59 plain", u8(1), "rejected: its moves add up to more than a minute"),
   )
   with_designs(() => {
-    start = office.cut_text("flourish quick").0
-    write_file("long", start + "flourish slow\n  {moves}\n  land 3s\n" + schedule_of([lines]))
+    slow = flourish_of("slow", [moves, "land 3s"])
+    write_file("long", office_wall + plain_flourish + slow + schedule_of([lines]))
     expect run_command("check long") == CommandResult {
       exit_code,
       stdout: "plain: accepted, and uses up to 23% of a motor's steps\nslow: {verdict}\n",
@@ -135,15 +137,10 @@ test "a decimal comma is refused, and not read as two hands' angles" with scenar
   })
 }
 
-// The office's wall, with just one flourish.
-fn office_with(moves: [Str]) -> Text {
-  "{office.cut_text("flourish plain").0}flourish f\n  {moves.join("\n  ")}\n"
-}
-
 test "other commas, and those in comments, are accepted" with scenarios {
   with_designs(() => {
     moves = ["move 5s 90, 270  # not 90,270", "move 5s 7.5 x,90", "spin 5s cw 1,ccw 1", "land 5s"]
-    write_file("commas", office_with(moves))
+    write_file("commas", office_wall + flourish_of("f", moves))
     expect run_command("check commas")
       == CommandResult { stdout: "f: accepted, and uses up to 26% of a motor's steps\n" }
   })
@@ -152,11 +149,14 @@ test "other commas, and those in comments, are accepted" with scenarios {
 test "a stream of halfway angles outlasts an attempt to overwrite it, and can be followed"
     with scenarios {
   with_designs(() => {
-    write_file("ties", office_with([
-      "move 5s 32.6 + 0.4 x + 90, 6 x - 3",
-      "move 5s 90 + 0.4 x - 360 + 32.6 cw, 357 + 6 x cw",
-      "land 5s",
-    ]))
+    write_file(
+      "ties",
+      office_wall + flourish_of("f", [
+        "move 5s 32.6 + 0.4 x + 90, 6 x - 3",
+        "move 5s 90 + 0.4 x - 360 + 32.6 cw, 357 + 6 x cw",
+        "land 5s",
+      ]),
+    )
     expect run_command("steps ties --from 01:58 --out first") == CommandResult {}
     expect run_command("steps ties --after first --set 03:00 --out ./first").exit_code == 1
     expect run_command("frames first --at 55s")
@@ -170,11 +170,15 @@ test "no dial turns to reach an angle that it's already on" with scenarios {
   (first, second) =
     each(("90 + 3.6 x + 7.9 y", "3.6 x + 7.9 y + 90"), ("6.6 x + 8.7 y", "6.6 x + 8.7 y - 360"))
   with_designs(() => {
-    start = lobby.cut_text("flourish wave").0 + "flourish f\n  move 5s {first}\n"
-    write_file("still", start + "  hold 1s\n  land 5s\n")
-    write_file("again", start + "  move 1s {second} ccw\n  land 5s\n")
-    expect run_command("plan again --from 00:00 --minutes 1")
-      == run_command("plan still --from 00:00 --minutes 1")
+    // The schedule leaves the lobby's own flourishes as drafts.
+    start = lobby + schedule_of(["00:00-23:59 f"])
+    write_file("still", start + flourish_of("f", ["move 5s {first}", "hold 1s", "land 5s"]))
+    write_file(
+      "again",
+      start + flourish_of("f", ["move 5s {first}", "move 1s {second} ccw", "land 5s"]),
+    )
+    still = run_command("plan still --from 00:00 --minutes 1")
+    expect still.exit_code == 0 and run_command("plan again --from 00:00 --minutes 1") == still
   })
 }
 
@@ -448,7 +452,7 @@ test "plan follows a schedule through midnight" with scenarios {
 test "a design with no schedule may go on from a stream that had one" with scenarios {
   with_designs(() => {
     write_file("week", office + schedule_of(["00:00-23:59 back"]))
-    write_file("weekend", office.replace("flourish quick\n  land 0.2s\n", ""))
+    write_file("weekend", office_wall + plain_flourish + long_flourishes)
     expect run_command("steps week --from 09:57 --minutes 2 --out first") == CommandResult {}
     expect run_command("steps weekend --after first --out next") == CommandResult {}
     plan = """
@@ -528,9 +532,10 @@ test "plan refuses what steps refuses, and prints nothing" with scenarios {
 
 // The office's wall, with three flourishes and no schedule.
 fn summer_turns() -> Text {
-  office.cut_text("flourish quick").0
-    + "flourish wave\n  hold 1s\n  spin 10s cw 1\n  land 4s cw\n"
-    + "flourish back\n  move 5s 90, 270\n  land 4s ccw\n"
+  office_wall
+    + plain_flourish
+    + flourish_of("wave", ["hold 1s", "spin 10s cw 1", "land 4s cw"])
+    + flourish_of("back", ["move 5s 90, 270", "land 4s ccw"])
 }
 
 // Adds the designs `turns` and `summer`, and the stream `night`, which ends on 01:59.

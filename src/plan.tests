@@ -1,5 +1,5 @@
 import ./design { Design }
-import ./samples { at, wall_with }
+import ./samples { at, flourish_of, two_row_wall, wall_with }
 
 fn plan_of(design: Str, from: Str, minutes: Size) -> Text {
   var bytes = List<u8>()
@@ -8,9 +8,7 @@ fn plan_of(design: Str, from: Str, minutes: Size) -> Text {
 }
 
 test "a tie for busiest goes to the top row, then the left column, then hand 1" {
-  two_rows = wall_with(["spin 20s ccw 1", "land 4s"])
-    .replace("i j\n", "i j\n  a b c d e f g h i j\n")
-    .replace("  ·", "  ·\n  ·")
+  two_rows = two_row_wall + flourish_of("f", ["spin 20s ccw 1", "land 4s"])
   (first, second, winner) =
     each(("1 2 1", "4 1 2", "4 1 2"), ("4 2 1", "2 2 2", "2 2 2"), ("3 2 2", "3 2 1", "3 2 1"))
   plan = plan_of(two_rows + "motor {first} slack 50\nmotor {second} slack 50", "12:00", 1)

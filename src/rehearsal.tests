@@ -1,4 +1,4 @@
-import ./samples { at, wall_with }
+import ./samples { at, flourish_of, schedule_with_fallback, two_row_wall, wall_with }
 
 fn verdict_on(text: Str) -> Verdict {
   design = Design.read(text)
@@ -53,9 +53,7 @@ test "a flourish may fill the minute, and no more" {
 }
 
 test "a rejection names the worn motor's own column and row" {
-  two_rows = wall_with(["move 9s 0", "spin 8s cw 1", "land 9s"])
-    .replace("i j\n", "i j\n  a b c d e f g h i j\n")
-    .replace("  ·", "  ·\n  ·")
+  two_rows = two_row_wall + flourish_of("f", ["move 9s 0", "spin 8s cw 1", "land 9s"])
   verdict = verdict_on(two_rows + "motor 4 2 2 slack 41")
   expect "{verdict}"
     == "rejected: line 29 has time for 400 steps, but the dial in column 4, row 2 may need 401"
@@ -63,7 +61,7 @@ test "a rejection names the worn motor's own column and row" {
 
 // The verdict on a flourish that lands on just these times.
 fn verdict_at(times: Str, moves: [Str]) -> Verdict {
-  verdict_on(wall_with(moves) + "flourish g\n  land 2s\nschedule\n  {times} f\n  00:00-23:59 g")
+  verdict_on(wall_with(moves) + schedule_with_fallback(["{times} f"]))
 }
 
 // The last digit goes 10 steps, except on the way to a 0.
@@ -89,7 +87,7 @@ test "a flourish whose turn never comes isn't judged" {
 
 test "without a schedule, a flourish is judged even when it isn't its turn" {
   // The first of two never lands on a time that ends in 0.
-  expect verdict_on(wall_with(["land 0.3s"]) + "flourish g\n  land 2s") is :too_fast(_)
+  expect verdict_on(wall_with(["land 0.3s"]) + flourish_of("g", ["land 2s"])) is :too_fast(_)
 }
 
 // The hundredths of a second in a move, up to the 36,000 years that a time can be.

@@ -1,9 +1,22 @@
-// A small design that the tests share.
+// The designs that the tests share, and the pieces to build others from.
 import ./minute { Minute }
 
-// Each digit is one dial, whose first hand points at ten times the digit in degrees. A step is a
-// degree, and a motor can take one in every second tick. It has 24 lines, and no flourish.
-pub const small_wall = """
+pub fn at(time: Str) -> Minute { Minute.read(time) else panic("not a time") }
+
+pub fn flourish_of(name: Str, moves: [Str]) -> Text { "flourish {name}\n  {moves.join("\n  ")}\n" }
+
+pub fn schedule_of(lines: [Str]) -> Text { "schedule\n  {lines.join("\n  ")}\n" }
+
+// A schedule of these lines, and a flourish `g` that has every time that they leave.
+pub fn schedule_with_fallback(lines: [Str], fallback: Str = "land 2s") -> Text {
+  flourish_of("g", [fallback]) + schedule_of(lines + ["00:00-23:59 g"])
+}
+
+pub const lobby: Str = embed "../designs/lobby.clocks"
+
+// The small wall before its glyphs, in 18 lines. A step is a degree, and a motor can take one in
+// every second tick.
+pub const small_start = """
   steps 360
   ticks 100
   speed 50
@@ -22,6 +35,12 @@ pub const small_wall = """
   shape j 90 180
   shape · 225 225
 
+
+  """
+
+// Each digit is one dial, whose first hand points at ten times the digit in degrees. It has 24
+// lines, and no flourish.
+pub const small_wall = small_start + """
   glyphs 0 1 2 3 4 5 6 7 8 9
     a b c d e f g h i j
 
@@ -31,16 +50,24 @@ pub const small_wall = """
 
   """
 
-pub fn at(time: Str) -> Minute { Minute.read(time) else panic("not a time") }
-
 // The small wall with one flourish, whose first move is on line 26.
-pub fn wall_with(moves: [Str]) -> Text { "{small_wall}flourish f\n  {moves.join("\n  ")}\n" }
+pub fn wall_with(moves: [Str]) -> Text { small_wall + flourish_of("f", moves) }
 
-pub const lobby: Str = embed "../designs/lobby.clocks"
+// The small wall with a second row that's just like the first. It has 26 lines.
+pub const two_row_wall = small_start + """
+  glyphs 0 1 2 3 4 5 6 7 8 9
+    a b c d e f g h i j
+    a b c d e f g h i j
 
-// Another wall of five dials, whose flourishes differ widely in length and cost. It has 34 lines,
-// and no schedule.
-pub const office = """
+  glyphs :
+    ·
+    ·
+
+
+  """
+
+// Another wall of five dials, with a worn gear in the last. It has 20 lines, and no flourish.
+pub const office_wall = """
   steps 60
   ticks 100
   speed 50
@@ -61,21 +88,17 @@ pub const office = """
   shape z 0 0
   glyphs 0 1 2 3 4 5 6 7 8 9 :
     a b c d e f g h i j z
-  flourish plain
-    land 2s
-  flourish quick
-    land 0.2s
-  flourish wave
-    spin 10s cw 1
-    land 4s cw
-  flourish back
-    spin 20s ccw 2
-    land 4s ccw
-  flourish noon
-    move 5s 90, 270
-    spin 30s cw 3, ccw 3
-    land 5s
 
   """
 
-pub fn schedule_of(lines: [Str]) -> Text { "schedule\n  {lines.join("\n  ")}\n" }
+pub const plain_flourish = flourish_of("plain", ["land 2s"])
+
+// This is too quick for any time that ends in 0.
+const quick_flourish = flourish_of("quick", ["land 0.2s"])
+
+pub const long_flourishes = flourish_of("wave", ["spin 10s cw 1", "land 4s cw"])
+  + flourish_of("back", ["spin 20s ccw 2", "land 4s ccw"])
+  + flourish_of("noon", ["move 5s 90, 270", "spin 30s cw 3, ccw 3", "land 5s"])
+
+// The office's flourishes differ widely in length and cost. It has 34 lines, and no schedule.
+pub const office = office_wall + plain_flourish + quick_flourish + long_flourishes

@@ -1,4 +1,6 @@
-import ./samples { at, lobby, small_wall, wall_with }
+import ./samples {
+  at, flourish_of, lobby, schedule_of, schedule_with_fallback, small_wall, wall_with,
+}
 import ./wall { Wall }
 
 // The small wall's hands at this many minutes past midnight, worked out without its design.
@@ -28,7 +30,7 @@ fn expect_time_every_minute(take show: Show, minutes: Int) {
 }
 
 test "a design with a rejected flourish has no show" {
-  design = Design.read(wall_with(["land 2s"]) + "flourish dash\n  land 1s")
+  design = Design.read(wall_with(["land 2s"]) + flourish_of("dash", ["land 1s"]))
   expect Show(design, at("12:00")) fails Rejection { flourish: "dash", .. }
 }
 
@@ -61,7 +63,9 @@ fn sample_design(
   })
 
   text = wall_with([lines[0], lines[1], "land {length} {landing[0].words}, {landing[1].words}"])
-  Design.read(text.replace("interchangeable", hands.name) + "motor 5 1 2 slack {worn_slack}{rest}")
+  Design.read(
+    text.replace("interchangeable", hands.name) + "motor 5 1 2 slack {worn_slack}\n{rest}"
+  )
 }
 
 // Gives each move the fewest ticks that its rehearsal accepts, so any need that it overlooked
@@ -102,8 +106,8 @@ test "a flourish that only just fits its own times lands exactly, and so do its 
   worn_slack: u8,
   start: Minute,
 ) {
-  rest_of_design = "\nflourish g\n  land 30s ccw\n"
-    + "schedule\n  {start.plus(2)}-{start.plus(4)} every 2 f\n  00:00-23:59 g"
+  rest_of_design =
+    schedule_with_fallback(["{start.plus(2)}-{start.plus(4)} every 2 f"], "land 30s ccw")
   var design = sample_design(moves, landing, hands, worn_slack, "10ms", rest_of_design)
   tighten(edit design)
   expect_time_every_minute(Show(design, start), 5)
@@ -117,7 +121,7 @@ test "a jump that's accepted lands exactly, however tight its flourish is" (
   start: Minute,
   time: Minute,
 ) {
-  rest_of_design = "\nflourish g\n  land 30s ccw\nschedule\n  {time} f\n  00:00-23:59 g"
+  rest_of_design = schedule_with_fallback(["{time} f"], "land 30s ccw")
   var design = sample_design(moves, landing, hands, worn_slack, "10ms", rest_of_design)
   tighten(edit design)
   tighten_on(edit design, Leg { from: start.next(), to: time })
@@ -133,7 +137,7 @@ test "a jump that's accepted lands exactly, however tight its flourish is" (
 
 // The last digit goes 10 steps from one time to the next, but 20 from a 3 to a 5. The slack is 5.
 test "a jump is accepted up to the last step that fits, and a refusal changes nothing" {
-  text = wall_with(["land 0.5s"]) + "flourish g\n  land 2s\nschedule\n  12:05 f\n  00:00-23:59 g"
+  text = wall_with(["land 0.5s"]) + schedule_with_fallback(["12:05 f"])
   var show = Show(Design.read(text), at("12:03"))
   show.set_time(at("12:05"))
   expect_time_every_minute(show, 2)
@@ -151,7 +155,8 @@ test "a jump is accepted up to the last step that fits, and a refusal changes no
 
 test "a jump is judged on the move that leaves the old digits, even if that isn't its landing" {
   text = wall_with(["hold 1s", "move 2s 0, 180", "land 9s"]).replace("225 225", "0 180")
-    + "motor 5 1 1 slack 50\nflourish g\n  land 9s\nschedule\n  12:01 f\n  00:00-23:59 g"
+    + "motor 5 1 1 slack 50\n"
+    + schedule_with_fallback(["12:01 f"], "land 9s")
   var show = Show(Design.read(text), at("12:06"))
   expect show.set_time(at("12:01")) fails JumpRejection {
     verdict: :too_fast(rehearsal.Shortfall { line: 27, needed: 110, possible: 100, .. }),
@@ -265,7 +270,7 @@ test "counting a minute gives each motor's pulses, and leaves the show as runnin
   start: Minute,
   new_time: Minute?,
 ) {
-  rest_of_design = "\nflourish g\n  land 15s cw\nschedule\n  00:00-23:59 f f g"
+  rest_of_design = flourish_of("g", ["land 15s cw"]) + schedule_of(["00:00-23:59 f f g"])
   var running = Show(sample_design(moves, landing, hands, worn_slack, "20s", rest_of_design), start)
   if new_time is some(time) { running.set_time(time) }
   var counting = copy running
@@ -297,7 +302,7 @@ test "in a spin, each hand turns its own way" {
 test "flourishes take turns, and begin again with the first at midnight" {
   var text = copy small_wall
   for degrees in 1..=7 {
-    text.add("flourish f\n  move 20s 225, {225 + degrees}\n  land 40s\n")
+    text.add(flourish_of("f", ["move 20s 225, {225 + degrees}", "land 40s"]))
   }
 
   var show = Show(Design.read(text.replace("slack 5", "slack 0")), at("23:54"))
@@ -307,9 +312,9 @@ test "flourishes take turns, and begin again with the first at midnight" {
 }
 
 test "a schedule gives each time its flourish, wherever the show starts" {
-  var text = small_wall + "schedule\n  00:00 f3\n  23:57-00:03 every 2 f1 f2\n  00:00-23:59 f4\n"
+  var text = small_wall + schedule_of(["00:00 f3", "23:57-00:03 every 2 f1 f2", "00:00-23:59 f4"])
   for degrees in 1..=4 {
-    text.add("flourish f{degrees}\n  move 20s 225, {225 + degrees}\n  land 40s\n")
+    text.add(flourish_of("f{degrees}", ["move 20s 225, {225 + degrees}", "land 40s"]))
   }
 
   // These are the flourishes that land on 23:56 to 00:04.

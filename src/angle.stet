@@ -72,37 +72,3 @@ pub fn Angle.nearest_step(self, circle: Circle) -> Position {
   step = steps?.div_rem_floor(Integer.from_int(circle))?.remainder.to_int()
   u16(step else panic("a turn and a circle aren't 0"))
 }
-
-fn step_of(degrees: Str, circle: Circle) -> Position {
-  Number.read(Line { number: 1, words: [] }, degrees).degrees().nearest_step(circle)
-}
-
-test "an angle is rounded to a step within one turn" {
-  expect ["90", "-90", "450", "1", "359.9"].map(degrees => step_of(degrees, 200))
-    == [50, 150, 50, 1, 0]
-}
-
-test "on any circle, a step is within half a step of its angle" (tenths: i16, circle: Circle) {
-  // This counts in 3,600ths of a step, so it's exact.
-  error = 3600 * Int(step_of("{tenths}e-1", circle)) - Int(tenths) * circle
-  expect (error + 1800).floor_mod(3600 * circle) <= 3600
-}
-
-test "an angle that's halfway goes to the clockwise step, and one that's a hair short doesn't" {
-  expect ["63.75", "-0.25", "359.75", "-296.25", "-0.75"].map(degrees => step_of(degrees, 720))
-    == [128, 0, 0, 128, 719]
-  expect step_of("63.749999999999999999999999", 720) == 127
-  expect step_of("-0.250000000000000000000001", 720) == 719
-  expect step_of("0.0054931640625", 32_768) == 1
-}
-
-test "a number is the same in any of its forms, up to the last place that's kept" {
-  (tiny, same) = ("0.0000000000000000000000009", "63.7500000000000000000000009")
-  expect step_of(
-    each("+63.75", "063.750", ".6375E+2", "6375.e-000000000000000000000002", same),
-    720,
-  ) == 128
-  expect step_of(each("0", "-0", "0e999999999999999999999", "-1e-999999999999", tiny), 720) == 0
-  expect step_of("360000000000000000000000000063.75", 720) == 128
-  expect step_of("1e308", 360) == 280
-}

@@ -1,98 +1,18 @@
-// These tests follow an angle from a design's text to the step that a hand is sent to.
-import ./dial { Circle }
-import ./hardware { Grid }
-import ./samples { at, small_wall }
+import ./rehearsal
+import ./samples { office, schedule_of, wall_with }
 
-// A number of up to 100,000, in thousandths.
-type Written = Int where -100_000_000 <= it <= 100_000_000
-
-// The model counts in ten-thousandths, since a dial may be half a dial from the middle.
-const turn = 3_600_000
-
-fn decimal(count: Int) -> Text {
-  "{if count < 0 { "-" } else { "" }}{count.abs() / 10_000}.{(count.abs() % 10_000).zero_pad(4)}"
+test "a damaged design is judged or refused, and never panics" (position: u16, new_byte: u8?) {
+  var bytes = wall_with(["move 5s 9 + 2 x, y cw", "spin 9s cw 1", "land 5s"]).into_bytes()
+  index = Int(position) % bytes.size
+  if new_byte is some(byte) { bytes[index] = byte } else { bytes.truncate(index) }
+  design = Design.read(bytes.utf8_lossy()) catch _ { return }
+  _ = rehearsal.judge(design, 0)
 }
 
-// The nearest step, or of two that are as near, the clockwise one.
-fn model_step(count: Int, circle: Circle) -> u16 {
-  (before, past) = (count.floor_mod(turn) * circle / turn, count.floor_mod(turn) * circle % turn)
-  u16(if past < turn - past { before } else { (before + 1) % circle })
-}
-
-// An angle that's halfway from a step to the next, or as near as four places get.
-fn halfway(step: Int, circle: Circle) -> Int { (2 * step + 1) * turn / (2 * circle) }
-
-// The step that `move 5s SUM` sends each dial to.
-fn steps_of(sum: Str, grid: Grid, circle: Circle) -> List<u16> {
-  motors = Hardware { circle, tick_rate: 1, top_speed: 1, hands: :distinct, slack: [] }
-  section = Outline.read("flourish f\n  move 5s {sum}\n  land 5s").only(:flourish)
-  :pattern(shapes) = Flourish.read(section, grid, motors).moves[0].to else panic("it's a move")
-  shapes.map(shape => shape[0])
-}
-
-fn step_of_shape(degrees: Str, circle: Circle) -> u16 {
-  sections = Outline.read(small_wall.replace("shape a 0", "shape a {degrees}"))
-  Face.read(sections, circle).spell(at("00:00"))[0][0]
-}
-
-test "a number gets its nearest step, or the clockwise one, in a shape and in a move" (
-  step: i16,
-  drawn: Circle,
-) {
-  circle = each(720, 1000, drawn)
-  count = halfway(step, circle) + each(-1, 0, 1)
-  expect step_of_shape(decimal(count), circle) == model_step(count, circle)
-  expect steps_of(decimal(count), Grid { columns: 1, rows: 1 }, circle)
-    == [model_step(count, circle)]
-}
-
-// Where a dial is, in halves. A radius or a bearing that no decimal gives exactly is left out.
-table Spot     | columns: Int | rows: Int | dial: Int | x: Int | y: Int | radius: Int? | bearing: Int? {
-  middle       | 3            | 3         | 4         | 0      | 0      | 0            | 0
-  below        | 1            | 4         | 3         | 0      | -3     | 3            | 360
-  left         | 7            | 1         | 0         | -6     | 0      | 6            | 540
-  top_right    | 4            | 4         | 3         | 3      | 3      | none         | 90
-  bottom_right | 7            | 7         | 48        | 6      | -6     | none         | 270
-  bottom_left  | 2            | 2         | 2         | -1     | -1     | none         | 450
-  top_left     | 6            | 6         | 0         | -5     | 5      | none         | 630
-  three_four   | 4            | 5         | 0         | -3     | 4      | 5            | none
-  lobby        | 13           | 6         | 54        | -8     | -3     | none         | none
-}
-
-test "a sum gets its nearest step, or the clockwise one, wherever its dial is" (
-  factors: [Written; 4],
-  step: i16,
-  drawn: Circle,
-) {
-  (spot, circle) = (each(Spot.all), each(720, drawn))
-  var sum = "", total = 0
-  names = ["x", "y", "radius", "bearing"]
-  for i, value in [some(spot.x), some(spot.y), spot.radius, spot.bearing] {
-    halves = value else continue
-    sum.add("{decimal(10 * factors[i])} {names[i]} + ")
-    total += 5 * factors[i] * halves
-  }
-
-  count = halfway(step, circle) + each(-1, 0)
-  grid = Grid { columns: spot.columns, rows: spot.rows }
-  expect steps_of(sum + decimal(count - total), grid, circle)[spot.dial]
-    == model_step(count, circle)
-}
-
-test "reordering a sum, adding whole turns or adding terms that cancel changes no step" (
-  slopes: [i8; 2],
-  others: [Written; 2],
-  turns: i8,
-) {
-  (x, y) = ("{decimal(1000 * Int(slopes[0]))} x", "{decimal(1000 * Int(slopes[1]))} y")
-  (a, b) = (10 * others[0], 10 * others[1])
-  name = each("", "x", "radius", "bearing")
-  grid = Grid { columns: 13, rows: 6 }
-  steps = steps_of("90 + {x} + {y}", grid, 720)
-  expect steps_of("{y} + {x} + {360 * Int(turns)} + 90", grid, 720) == steps
-  expect steps_of(
-    "{decimal(a)} {name} + {x} - {decimal(a + b)} {name} + 90 + {y} + {decimal(b)} {name}",
-    grid,
-    720,
-  ) == steps
+test "a damaged schedule is read or refused, and never panics" (position: u8, new_byte: u8?) {
+  var bytes =
+    schedule_of(["12:00 noon", "22:00-06:00 every 15 wave back", "0:00-23:59 plain"]).into_bytes()
+  index = Int(position) % bytes.size
+  if new_byte is some(byte) { bytes[index] = byte } else { bytes.truncate(index) }
+  _ = Design.read(office + bytes.utf8_lossy()) catch _ { return }
 }

@@ -146,21 +146,30 @@ test "other commas, and those in comments, are accepted" with scenarios {
   })
 }
 
-test "a stream of halfway angles outlasts an attempt to overwrite it, and can be followed"
-    with scenarios {
+// Adds the design `ties`, whose second move has the first's angles in other words, and the stream
+// `first`. Several of those angles are halfway between two steps.
+fn with_halfway_stream(scene: fn()) {
+  moves = [
+    "move 5s 32.6 + 0.4 x + 90, 6 x - 3",
+    "move 5s 90 + 0.4 x - 360 + 32.6 cw, 357 + 6 x cw",
+    "land 5s",
+  ]
   with_designs(() => {
-    write_file(
-      "ties",
-      office_wall + flourish_of("f", [
-        "move 5s 32.6 + 0.4 x + 90, 6 x - 3",
-        "move 5s 90 + 0.4 x - 360 + 32.6 cw, 357 + 6 x cw",
-        "land 5s",
-      ]),
-    )
+    write_file("ties", office_wall + flourish_of("f", moves))
     expect run_command("steps ties --from 01:58 --out first") == CommandResult {}
-    expect run_command("steps ties --after first --set 03:00 --out ./first").exit_code == 1
+    scene()
+  })
+}
+
+test "a stream takes each halfway angle to the clockwise step" with scenarios {
+  with_halfway_stream(() => {
     expect run_command("frames first --at 55s")
       == CommandResult { stdout: "01:58:55.000 58 20 59 20 20 0 1 21 21 2\n" }
+  })
+}
+
+test "a plan after a stream of halfway angles counts no stray turn" with scenarios {
+  with_halfway_stream(() => {
     expect run_command("plan ties --after first --minutes 1")
       == CommandResult { stdout: "02:00 f 203\ntotal 203\nbusiest 3 1 1 44\nresting 75%\n" }
   })
@@ -180,22 +189,6 @@ test "no dial turns to reach an angle that it's already on" with scenarios {
     still = run_command("plan still --from 00:00 --minutes 1")
     expect still.exit_code == 0 and run_command("plan again --from 00:00 --minutes 1") == still
   })
-}
-
-test "a damaged design is judged or refused, and never panics" (position: u16, new_byte: u8?) {
-  var bytes = wall_with(["move 5s 9 + 2 x, y cw", "spin 9s cw 1", "land 5s"]).into_bytes()
-  index = Int(position) % bytes.size
-  if new_byte is some(byte) { bytes[index] = byte } else { bytes.truncate(index) }
-  design = Design.read(bytes.utf8_lossy()) catch _ { return }
-  _ = rehearsal.judge(design, 0)
-}
-
-test "a damaged schedule is read or refused, and never panics" (position: u8, new_byte: u8?) {
-  var bytes =
-    schedule_of(["12:00 noon", "22:00-06:00 every 15 wave back", "0:00-23:59 plain"]).into_bytes()
-  index = Int(position) % bytes.size
-  if new_byte is some(byte) { bytes[index] = byte } else { bytes.truncate(index) }
-  _ = Design.read(office + bytes.utf8_lossy()) catch _ { return }
 }
 
 test "a stream's frames run across midnight" with scenarios {

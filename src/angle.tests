@@ -1,8 +1,10 @@
+import server/scenarios { CommandResult, run_command, write_file }
 import ./face { Face }
 import ./flourish { Flourish }
 import ./hardware { Grid, Hardware }
+import ./main { with_designs }
 import ./outline { Outline }
-import ./samples { at, flourish_of, small_wall }
+import ./samples { at, flourish_of, lobby, office_wall, schedule_of, small_wall }
 
 fn step_of(degrees: Str, circle: Circle) -> Position {
   Number.read(Line { number: 1, words: [] }, degrees).degrees().nearest_step(circle)
@@ -38,7 +40,7 @@ test "a number is the same in any of its forms, up to the last place that's kept
   expect step_of("1e308", 360) == 280
 }
 
-// The other tests follow an angle from a design's text to the step that a hand is sent to.
+// The remaining tests follow an angle from a design's text to the step that a hand is sent to.
 
 // A number of up to 100,000, in thousandths.
 type Written = Int where -100_000_000 <= it <= 100_000_000
@@ -132,4 +134,49 @@ test "reordering a sum, adding whole turns or adding terms that cancel changes n
     grid,
     720,
   ) == steps
+}
+
+// Adds the design `ties`, whose second move has the first's angles in other words, and the stream
+// `first`. Several of those angles are halfway between two steps.
+fn with_halfway_stream(scene: fn()) {
+  moves = [
+    "move 5s 32.6 + 0.4 x + 90, 6 x - 3",
+    "move 5s 90 + 0.4 x - 360 + 32.6 cw, 357 + 6 x cw",
+    "land 5s",
+  ]
+  with_designs(() => {
+    write_file("ties", office_wall + flourish_of("f", moves))
+    expect run_command("steps ties --from 01:58 --out first") == CommandResult {}
+    scene()
+  })
+}
+
+test "a stream takes each halfway angle to the clockwise step" with scenarios {
+  with_halfway_stream(() => {
+    expect run_command("frames first --at 55s")
+      == CommandResult { stdout: "01:58:55.000 58 20 59 20 20 0 1 21 21 2\n" }
+  })
+}
+
+test "a plan after a stream of halfway angles counts no stray turn" with scenarios {
+  with_halfway_stream(() => {
+    expect run_command("plan ties --after first --minutes 1")
+      == CommandResult { stdout: "02:00 f 203\ntotal 203\nbusiest 3 1 1 44\nresting 75%\n" }
+  })
+}
+
+test "no dial turns to reach an angle that it's already on" with scenarios {
+  (first, second) =
+    each(("90 + 3.6 x + 7.9 y", "3.6 x + 7.9 y + 90"), ("6.6 x + 8.7 y", "6.6 x + 8.7 y - 360"))
+  with_designs(() => {
+    // The schedule leaves the lobby's own flourishes as drafts.
+    start = lobby + schedule_of(["00:00-23:59 f"])
+    write_file("still", start + flourish_of("f", ["move 5s {first}", "hold 1s", "land 5s"]))
+    write_file(
+      "again",
+      start + flourish_of("f", ["move 5s {first}", "move 1s {second} ccw", "land 5s"]),
+    )
+    still = run_command("plan still --from 00:00 --minutes 1")
+    expect still.exit_code == 0 and run_command("plan again --from 00:00 --minutes 1") == still
+  })
 }

@@ -102,3 +102,13 @@ pub const long_flourishes = flourish_of("wave", ["spin 10s cw 1", "land 4s cw"])
 
 // The office's flourishes differ widely in length and cost. It has 34 lines, and no schedule.
 pub const office = office_wall + plain_flourish + quick_flourish + long_flourishes
+
+// The office's week, with a draft that's too long, and a quick flourish for these times.
+pub fn office_week(quick_times: Str) -> Text {
+  office + flourish_of("draft", ["hold 60s", "land 2s"]) + schedule_of([
+    "12:00 noon",
+    "08:00-18:00 every 15 wave back",
+    "{quick_times} quick",
+    "00:00-23:59 plain",
+  ])
+}

@@ -1,7 +1,9 @@
 // Runs the real main on a simulated machine. Each command's own tests are in commands/.
 import server/scenarios { CommandResult, run_command, write_file }
 import ./hardware { Count }
-import ./samples { flourish_of, lobby, office_wall, plain_flourish, schedule_of, wall_with }
+import ./samples {
+  flourish_of, lobby, office_wall, plain_flourish, schedule_of, tall_office, wall_with,
+}
 
 // The machine starts with the designs `lobby`, `small`, `hasty`, which has a flourish that's too
 // fast, and `typo`, which can't be read.
@@ -37,6 +39,15 @@ pub fn with_night(scene: fn()) {
   })
 }
 
+// Adds the design `tall`, and its stream `a.steps`, which runs from 23:59 to 00:01.
+pub fn with_tall_stream(scene: fn()) {
+  with_designs(() => {
+    write_file("tall", tall_office())
+    expect run_command("steps tall --from 23:59 --minutes 2 --out a.steps") == CommandResult {}
+    scene()
+  })
+}
+
 // Returns a stream in which the small wall only rests, for each of these numbers of ticks.
 pub fn resting_stream(start: Minute, tick_rate: Count, rests: [Size]) -> List<u8> {
   setup = Setup { ..Show(Design.read(wall_with(["land 2s"])), start).setup(), tick_rate }
@@ -45,4 +56,32 @@ pub fn resting_stream(start: Minute, tick_rate: Count, rests: [Size]) -> List<u8
   for ticks in rests { writer.write(:rest(ticks), more => bytes.extend(more)) }
   writer.finish(more => bytes.extend(more))
   bytes
+}
+
+test "the help of steps and of plan begins with the same three options" with scenarios {
+  steps = """
+    usage: clocks steps [options] DESIGN
+    write the stream of pulses for the motors
+      --from HH:MM    the time that the wall shows at the start
+      --after PATH    or an earlier stream, to start exactly where it ends
+      --set HH:MM     with --after, the time that the first minute lands on
+      --minutes N     how long the stream lasts (at least 0) (1 by default)
+      -o, --out PATH  where to write it, if not to standard output
+      -h, --help
+
+    """
+  plan = """
+    usage: clocks plan [options] DESIGN
+    list each minute's flourish, and what it costs the motors
+      --from HH:MM  the time that the wall shows at the start
+      --after PATH  or an earlier stream, to start exactly where it ends
+      --set HH:MM   with --after, the time that the first minute lands on
+      --minutes N   how long the plan lasts (at least 1) (1440 by default)
+      -h, --help
+
+    """
+  with_designs(() => {
+    expect run_command("steps --help") == CommandResult { stdout: steps }
+    expect run_command("plan --help") == CommandResult { stdout: plan }
+  })
 }

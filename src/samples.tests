@@ -66,14 +66,12 @@ pub const two_row_wall = small_start + """
 
   """
 
-// Another wall of five dials, with a worn gear in the last. It has 20 lines, and no flourish.
-pub const office_wall = """
+// The office's walls before their hands and glyphs, in 16 lines. A step is six degrees.
+const office_start = """
   steps 60
   ticks 100
   speed 50
   slack 2
-  motor 5 1 2 slack 5
-  hands interchangeable
   face HH:MM
   shape a 0 180
   shape b 12 186
@@ -86,10 +84,34 @@ pub const office_wall = """
   shape i 96 228
   shape j 108 234
   shape z 0 0
+
+  """
+
+// Another wall of five dials, with a worn gear in the last. It has 20 lines, and no flourish.
+pub const office_wall = office_start + """
+  motor 5 1 2 slack 5
+  hands interchangeable
   glyphs 0 1 2 3 4 5 6 7 8 9 :
     a b c d e f g h i j z
 
   """
+
+// A wall of two rows, with distinct hands and a worn gear in the second row. Its flourish's spin is
+// on line 24.
+pub fn tall_office(worn_slack: Int = 9, spin: Str = "4s") -> Text {
+  """
+    {office_start}motor 4 2 2 slack {worn_slack}
+    hands distinct
+    glyphs 0 1 2 3 4 5 6 7 8 9 :
+      a b c d e f g h i j z
+      j i h g f e d c b a z
+    flourish swirl
+      move 5s bearing + 7 radius, 100 - 24 y cw
+      spin {spin} cw 1, ccw 1
+      land 3s ccw, cw
+
+    """
+}
 
 pub const plain_flourish = flourish_of("plain", ["land 2s"])
 

@@ -1,7 +1,8 @@
 import server/scenarios { CommandResult, read_file_bytes, run_command, write_file }
 import ../main { with_designs }
 import ../samples {
-  flourish_of, office, office_wall, office_week, plain_flourish, schedule_of, wall_with,
+  flourish_of, office, office_wall, office_week, plain_flourish, schedule_of, tall_office,
+  wall_with,
 }
 
 test "check gives a verdict on each flourish" with scenarios {
@@ -70,6 +71,17 @@ test "one move of over a minute gets the same verdict as two that add up to it" 
 
     expect run_command("steps long --from 09:00 -o stream").exit_code == exit_code
     expect run_command("plan long --from 09:00 --minutes 1").exit_code == exit_code
+  })
+}
+
+test "on a wall of two rows, a rejection names the worn gear's dial" with scenarios {
+  with_designs(() => {
+    write_file("tall", tall_office(spin: "1.37s"))
+    expect run_command("check tall") == CommandResult {
+      exit_code: 1,
+      stdout: "swirl: rejected: line 24 has time for 68 steps, but the dial in column 4, row 2 "
+        + "may need 69\n",
+    }
   })
 }
 

@@ -1,6 +1,6 @@
 import server/scenarios { CommandResult, read_file_bytes, run_command, write_file }
 import ../hardware { Count }
-import ../main { resting_stream, with_designs }
+import ../main { resting_stream, with_designs, with_tall_stream }
 import ../minute { Minute }
 import ../samples { wall_with }
 
@@ -75,5 +75,16 @@ test "there's no frame after a stream's end, even within a tick of it" with scen
     expect run_command("frames stream --fps 250").stdout.lines().size == 60 * 250 + 1
     expect run_command("frames stream --at 60.005s")
       == CommandResult { exit_code: 1, stderr: "clocks: the stream ends before 60.005s\n" }
+  })
+}
+
+test "a frame of two rows has its hands in reading order, until the stream ends" with scenarios {
+  with_tall_stream(() => {
+    expect run_command("frames a.steps --at 114.505s") == CommandResult {
+      stdout: "00:00:54.505 11 54 12 54 23 54 34 54 37 54 7 58 4 58 52 58 43 3 42 58\n",
+    }
+
+    expect run_command("frames a.steps --at 120.005s")
+      == CommandResult { exit_code: 1, stderr: "clocks: the stream ends before 120.005s\n" }
   })
 }

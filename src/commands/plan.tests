@@ -1,5 +1,5 @@
 import server/scenarios { CommandResult, run_command, write_file }
-import ../main { resting_stream, with_designs }
+import ../main { resting_stream, with_designs, with_tall_stream }
 import ../samples { office, schedule_of, wall_with }
 
 test "plan lists each minute, and a line's turns skip the times that it loses" with scenarios {
@@ -51,6 +51,14 @@ test "plan follows a schedule through midnight" with scenarios {
 
       """
     expect run_command("plan night --from 23:54 --minutes 9") == CommandResult { stdout: plan }
+  })
+}
+
+test "on a wall of two rows, a plan names the busiest motor's own row" with scenarios {
+  with_tall_stream(() => {
+    expect run_command("plan tall --after a.steps --minutes 2") == CommandResult {
+      stdout: "00:02 swirl 2242\n00:03 swirl 2242\ntotal 4484\nbusiest 4 2 2 276\nresting 80%\n",
+    }
   })
 }
 

@@ -1,9 +1,10 @@
 // These tests are of --from, --after and --set, which `steps` and `plan` share.
 import server/scenarios { CommandResult, read_file, read_file_bytes, run_command, write_file }
-import ../main { resting_stream, with_designs, with_night }
+import ../main { resting_stream, with_designs, with_night, with_tall_stream }
 import ../minute { Minute }
 import ../samples {
-  long_flourishes, office, office_wall, office_week, plain_flourish, schedule_of, wall_with,
+  flourish_of, long_flourishes, office, office_wall, office_week, plain_flourish, schedule_of,
+  tall_office, wall_with,
 }
 import ../stream
 import ../wall { Setup }
@@ -12,6 +13,21 @@ test "a stream needs exactly one start" with scenarios {
   with_designs(() => {
     outcome = run_command(each("steps small", "steps small --from 12:00 --after x"))
     expect outcome.exit_code == 2 and outcome.stderr.contains("give either --from or --after")
+  })
+}
+
+test "of two wrong options, a bad value is reported first, and then a bad start" with scenarios {
+  (arguments, reason) = each(
+    ("steps small --minutes soon", "--minutes has to be an integer"),
+    ("plan small --minutes 0", "--minutes must be at least 1"),
+    ("plan small --set 03:00", "give either --from or --after"),
+    ("steps small --set 03:00 --minutes 0", "give either --from or --after"),
+    ("steps small --from 01:59 --set 03:00 --minutes 0", "--set needs --after"),
+    ("steps x --after y --set 03:00 --minutes 0", "--set needs at least one minute to land in"),
+  )
+  with_designs(() => {
+    expect run_command(arguments)
+      == CommandResult { exit_code: 2, stderr: "clocks: {reason} (see --help)\n" }
   })
 }
 
@@ -195,5 +211,30 @@ test "a jump that's too far for its flourish is refused before anything is writt
 
     // Only the flourish that lands on the new time has to fit the jump.
     expect run_command("{command} week --after night --set 22:00 --minutes 2").exit_code == 0
+  })
+}
+
+test "on a wall of two rows, a refused start says why, and writes nothing" with scenarios {
+  (arguments, exit_code, reason) = each(
+    ("worn", u8(1), "the earlier stream is for a wall of another size, or with other gears"),
+    ("tall --from 00:01", u8(2), "give either --from or --after (see --help)"),
+    (
+      "quick --set 12:01",
+      u8(1),
+      "quick: rejected: line 27 has time for 5 steps, but the dial in column 2, row 1 may need 6 "
+        + "on the way to 12:01, when the time is set from 00:01",
+    ),
+  )
+  with_tall_stream(() => {
+    write_file("worn", tall_office(worn_slack: 10))
+    write_file(
+      "quick",
+      tall_office()
+        + flourish_of("quick", ["land 0.1s"])
+        + schedule_of(["12:01 quick", "00:00-23:59 swirl"]),
+    )
+    expect run_command("{each("plan", "steps --out b.steps")} {arguments} --after a.steps")
+      == CommandResult { exit_code, stderr: "clocks: {reason}\n" }
+    expect read_file_bytes("b.steps") is none
   })
 }

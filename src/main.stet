@@ -14,8 +14,7 @@ import ./plan
 import ./rehearsal
 import ./show { JumpRejection, Mismatch, Rejection, Show }
 import ./stream
-import ./tape { Burst }
-import ./wall { Setup, Wall }
+import ./wall { Setup }
 
 // Plans and simulates a wall of two-handed dials that spells the time.
 type Command =
@@ -157,28 +156,13 @@ fn start_show(design: Design, from: Minute?, after: cli.File?, set: Minute?) -> 
 }
 
 fn end_of_stream(file: Path) -> Setup {
-  var input = io.reader(file)
-  reader = stream.Reader.start(size => next_bytes(edit input, size))
-  var wall = Wall(reader.setup)
-  reader.each_burst(
-    size => next_bytes(edit input, size),
-    burst => wall.run(burst, 0, burst.ticks()),
-  )
+  wall =
+    stream.replay(io.reader(file), (edit running, burst) => running.run(burst, 0, burst.ticks()))
   wall.setup()
     else fail Refusal { message: "the earlier stream ends partway through a minute or a move" }
 }
 
-fn next_bytes(edit input: io.Reader, size: Size) -> List<u8> {
-  _ = input.fill(size)
-  bytes = copy input.buffered().first_items(size)
-  input.skip(bytes.size)
-  bytes
-}
-
 fn write_frames(file: Path?, options: Frames) {
-  var input = io.reader_or_stdin(file)
-  reader = stream.Reader.start(size => next_bytes(edit input, size))
-  var wall = Wall(reader.setup)
   var camera = if options.at is some(time) {
     Camera.still(time)
   } else {
@@ -186,27 +170,18 @@ fn write_frames(file: Path?, options: Frames) {
   }
 
   io.with_stdout(add => {
-    // Even a stream with no bursts has its opening frame.
-    film(edit camera, edit wall, :rest(0), options.format, add)
-    reader.each_burst(
-      size => next_bytes(edit input, size),
-      burst => film(edit camera, edit wall, burst, options.format, add),
-    )
+    _ = stream.replay(io.reader_or_stdin(file), (edit wall, burst) => {
+      camera.watch(
+        edit wall,
+        burst,
+        (seen, elapsed) => add(frame.render(seen, elapsed, options.format)),
+      )
+    })
   })
 
   if options.at is some(time) and not camera.is_finished() {
     fail Refusal { message: "the stream ends before {time}" }
   }
-}
-
-fn film(
-  edit camera: Camera,
-  edit wall: Wall,
-  burst: Burst,
-  format: frame.Format,
-  add: fn([u8]) fails io.Error,
-) {
-  camera.watch(edit wall, burst, (seen, elapsed) => add(frame.render(seen, elapsed, format)))
 }
 
 fn run(command: Command) -> u8 {

@@ -18,12 +18,13 @@
 // Each record, including the header, is followed by the CRC-32 of all the records so far, so a
 // reader notices one that's damaged, lost or repeated before it acts on it.
 import crc
+import io
 import ./hardware { Count, Grid }
 import ./minute { Minute, minutes_per_day }
 import ./motor { Motor }
 import ./stepper
 import ./tape { Burst }
-import ./wall { Setup }
+import ./wall { Setup, Wall }
 
 const magic = "CLK1"
 
@@ -73,13 +74,29 @@ pub table Damage | message: Str {
   trailing_bytes | "there's more data after the step stream's end"
 }
 
-// A reader's `source` returns the next n bytes, or fewer if the input ends.
-pub type Reader { pub readonly setup: Setup, input: CheckedInput }
+// Where a stream's bytes come from.
+pub trait Source {
+  type Failure
 
-pub fn Reader.start<E>(source: fn(Size) -> List<u8> fails E) -> Reader {
-  if source(magic.size) != magic.bytes { fail Damage.not_a_stream }
-  var input = CheckedInput { checksum: crc.crc32(0, magic) }
-  fields = input.bytes(10, source)
+  // Returns the next `size` bytes, or fewer if the input ends.
+  next_bytes(edit self, size: Size) -> List<u8> fails Self.Failure
+}
+
+pub io.Reader is Source {
+  fn next_bytes(edit self, size: Size) -> List<u8> fails io.Error {
+    _ = @fill(size)
+    bytes = copy @buffered().first_items(size)
+    @skip(bytes.size)
+    bytes
+  }
+}
+
+type Reader<S: Source> { setup: Setup, input: CheckedInput<S> }
+
+fn Reader.start(take source: S) -> Reader<S> {
+  if source.next_bytes(magic.size) != magic.bytes { fail Damage.not_a_stream }
+  var input = CheckedInput { source, checksum: crc.crc32(0, magic) }
+  fields = input.bytes(10)
   grid = Grid { columns: count_at(fields, 0), rows: count_at(fields, 2) }
   (circle, tick_rate) = (count_at(fields, 4), count_at(fields, 6))
   since_midnight = fields.load_le16(8)
@@ -87,8 +104,8 @@ pub fn Reader.start<E>(source: fn(Size) -> List<u8> fails E) -> Reader {
 
   // These are read one at a time, so that a damaged size can't claim more memory than the input.
   var motors = List<Motor>()
-  for _ in 0..grid.motors() { motors.push(decode_motor(input.bytes(5, source), circle)) }
-  input.end_record(source)
+  for _ in 0..grid.motors() { motors.push(decode_motor(input.bytes(5), circle)) }
+  input.end_record()
 
   Reader {
     setup: Setup { grid, circle, tick_rate, minute: Minute { since_midnight }, motors },
@@ -96,23 +113,19 @@ pub fn Reader.start<E>(source: fn(Size) -> List<u8> fails E) -> Reader {
   }
 }
 
-pub fn Reader.each_burst<E>(
-  take self,
-  source: fn(Size) -> List<u8> fails E,
-  handle: fn(Burst) fails E,
-) {
+fn Reader.each_burst<S: Source, E>(take self, handle: fn(Burst) fails E) {
   row_size = stepper.row_size(@setup.motors.size)
   loop {
-    match @input.bytes(1, source)[0] {
+    match @input.bytes(1)[0] {
       'R' => {
-        ticks = @input.ticks(60 * @setup.tick_rate, source)
-        @input.end_record(source)
+        ticks = @input.ticks(60 * @setup.tick_rate)
+        @input.end_record()
         handle(:rest(ticks))
       }
       'P' => {
-        ticks = @input.ticks(stepper.max_rows, source)
-        rows = @input.bytes((1 + ticks) * row_size, source)
-        @input.end_record(source)
+        ticks = @input.ticks(stepper.max_rows)
+        rows = @input.bytes((1 + ticks) * row_size)
+        @input.end_record()
         handle(:pulses(ticks, rows[..row_size], rows[row_size..]))
       }
       'E' => break
@@ -120,8 +133,20 @@ pub fn Reader.each_burst<E>(
     }
   }
 
-  @input.end_record(source)
-  if not source(1).is_empty() { fail Damage.trailing_bytes }
+  @input.end_record()
+  if not @input.source.next_bytes(1).is_empty() { fail Damage.trailing_bytes }
+}
+
+// Returns a simulated wall that has run the whole stream. `run` has to run each burst on it, and
+// may stop to look along the way.
+pub fn replay<S: Source, E>(take source: S, run: fn(edit Wall, Burst) fails E) -> Wall {
+  reader = Reader.start(source)
+  var wall = Wall(reader.setup)
+
+  // This lets `run` see the wall as it starts, even if the stream has no bursts.
+  run(edit wall, :rest(0))
+  reader.each_burst(burst => run(edit wall, burst))
+  wall
 }
 
 fn count_at(fields: [u8], offset: Size) -> Count {
@@ -138,22 +163,22 @@ fn decode_motor(fields: [u8], circle: Count) -> Motor {
   }
 }
 
-type CheckedInput { checksum: u32 }
+type CheckedInput<S: Source> { source: S, checksum: u32 }
 
-fn CheckedInput.bytes<E>(edit self, size: Size, source: fn(Size) -> List<u8> fails E) -> List<u8> {
-  bytes = source(size)
+fn CheckedInput.bytes(edit self, size: Size) -> List<u8> {
+  bytes = @source.next_bytes(size)
   if bytes.size < size { fail Damage.truncated }
   @checksum = crc.crc32(@checksum, bytes)
   bytes
 }
 
-fn CheckedInput.ticks<E>(edit self, limit: Int, source: fn(Size) -> List<u8> fails E) -> Size {
-  ticks = Int(@bytes(4, source).load_le32(0))
+fn CheckedInput.ticks(edit self, limit: Int) -> Size {
+  ticks = Int(@bytes(4).load_le32(0))
   if ticks > limit { fail Damage.corrupt }
   ticks
 }
 
-fn CheckedInput.end_record<E>(self, source: fn(Size) -> List<u8> fails E) {
-  checksum = source(4).le32(0) else fail Damage.truncated
+fn CheckedInput.end_record(edit self) {
+  checksum = @source.next_bytes(4).le32(0) else fail Damage.truncated
   if checksum != @checksum { fail Damage.corrupt }
 }

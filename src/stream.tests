@@ -22,22 +22,26 @@ fn sample() -> List<u8> {
   bytes
 }
 
-fn next_bytes(edit rest: List<u8>, size: Size) -> List<u8> {
-  after = rest.split_off(min(size, rest.size))
-  replace(edit rest, after)
+type InMemory { unread: List<u8> }
+
+InMemory is Source {
+  fn next_bytes(edit self, size: Size) -> List<u8> {
+    rest = @unread.split_off(min(size, @unread.size))
+    replace(edit @unread, rest)
+  }
 }
 
-fn decode(take bytes: List<u8>) -> (Setup, List<Text>) {
-  reader = Reader.start(size => next_bytes(edit bytes, size))
+// Returns a stream's header, and a line for each of its bursts.
+pub fn decode(take bytes: List<u8>) -> (Setup, List<Text>) {
+  reader = Reader.start(InMemory { unread: bytes })
+  setup = copy reader.setup
   var bursts = List<Text>()
-  reader.each_burst(
-    size => next_bytes(edit bytes, size),
-    burst => bursts.push(match burst {
-      :rest(ticks) => "{ticks}"
-      :pulses(ticks, directions, rows) => "{ticks} {codec.hex(directions)} {codec.hex(rows)}"
-    }),
-  )
-  (reader.setup, bursts)
+  reader.each_burst(burst => bursts.push(match burst {
+    :rest(ticks) => "{ticks}"
+    :pulses(ticks, directions, rows) => "{ticks} {codec.hex(directions)} {codec.hex(rows)}"
+  }))
+
+  (setup, bursts)
 }
 
 test "a stream reads back" {

@@ -157,15 +157,9 @@ test "a stream that sets the time starts a minute before it, on the old digits" 
 }
 
 fn header_of(file: Str) -> Setup {
-  var unread = read_file_bytes(file) else panic("it was just written")
-  reader = stream.Reader.start(size => {
-    rest = unread.split_off(size)
-    replace(edit unread, rest)
-  }) catch _ {
-    panic("it's a whole stream")
-  }
-
-  reader.setup
+  bytes = read_file_bytes(file) else panic("it was just written")
+  (setup, _) = stream.decode(bytes) catch _ { panic("it's a whole stream") }
+  setup
 }
 
 test "the time may be set again and again, and each hand and gear starts as it was left" (

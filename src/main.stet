@@ -4,7 +4,8 @@ import io
 import system
 import zone
 import ./camera { Camera, FrameRate }
-import ./design { Design }
+import ./commands/common { Refusal, read_design }
+import ./commands/start { Start }
 import ./frame
 import ./interrupt { Interrupted }
 import ./live
@@ -14,7 +15,6 @@ import ./plan
 import ./rehearsal
 import ./show { JumpRejection, Mismatch, Rejection, Show }
 import ./stream
-import ./wall { Setup }
 
 // Plans and simulates a wall of two-handed dials that spells the time.
 type Command =
@@ -25,24 +25,15 @@ type Command =
   | play(design: cli.File, Play)       // show the wall in the terminal, until Ctrl-C
 
 data Steps {
-  from: Minute?,      // the time that the wall shows at the start
-  after: cli.File?,   // or an earlier stream, to start exactly where it ends
-  set: Minute?,       // with --after, the time that the first minute lands on
+  start: start.Options,
   minutes: Size = 1,  // how long the stream lasts
   out: cli.File?,     // where to write it, if not to standard output
 }
-  where (from is none) != (after is none), "give either --from or --after",
-    set is none or after is not none, "--set needs --after",
-    set is none or minutes > 0, "--set needs at least one minute to land in"
 
 data Plan {
-  from: Minute?,                          // the time that the wall shows at the start
-  after: cli.File?,                       // or an earlier stream, to start exactly where it ends
-  set: Minute?,                           // with --after, the time that the first minute lands on
+  start: start.Options,
   minutes: PlanLength = minutes_per_day,  // how long the plan lasts
 }
-  where (from is none) != (after is none), "give either --from or --after",
-    set is none or after is not none, "--set needs --after"
 
 data Frames {
   format: frame.Format = :positions,  // each hand's step, a drawing in text, or a picture
@@ -59,17 +50,9 @@ type Offset = Duration where it >= 0s, "can't be negative"
 
 Command is cli.Cli
 
-Steps is cli.Cli {
-  from as "--from HH:MM", set as "--set HH:MM", out as "-o --out"
-}
-
-Plan is cli.Cli { from as "--from HH:MM", set as "--set HH:MM" }
+Steps is cli.Cli { out as "-o --out" }
 Frames is cli.Cli { format as "--format" }
 Play is cli.Cli { from as "--from HH:MM" }
-
-data Refusal { message: Text }
-
-fn read_design(file: Path) -> Design { Design.read(io.read_text(file)) }
 
 fn check(file: Path) -> u8 {
   design = read_design(file)
@@ -103,13 +86,18 @@ fn write_steps(file: Path, options: Steps) {
     io.save_or_print,
   ]
 
+  beginning = Start(options.start)
+  if beginning is :after(_, some(_)) and options.minutes == 0 {
+    fail cli.invalid("clocks", "--set needs at least one minute to land in")
+  }
+
   out = options.out?.path()
   if out is some(path) {
     if io.is_same_file(file, path) {
       fail Refusal { message: "the stream would overwrite its design" }
     }
 
-    if options.after is some(earlier) and io.is_same_file(earlier.path(), path) {
+    if beginning is :after(earlier, _) and io.is_same_file(earlier, path) {
       fail Refusal { message: "the stream would overwrite the earlier stream" }
     }
   }
@@ -118,7 +106,7 @@ fn write_steps(file: Path, options: Steps) {
     fail Refusal { message: "a step stream is binary, so pipe it or name a file with --out" }
   }
 
-  var show = start_show(read_design(file), options.from, options.after, options.set)
+  var show = beginning.show(read_design(file))
 
   // A pipe or a device has nothing to clean up, and a write that's stuck there can't be canceled.
   if out is some(path) and io.stat(path)?.kind is none | some(:file) {
@@ -143,23 +131,8 @@ fn write_stream(edit show: Show, minutes: Size, out: Path?) {
 }
 
 fn write_plan(file: Path, options: Plan) {
-  show = start_show(read_design(file), options.from, options.after, options.set)
+  show = Start(options.start).show(read_design(file))
   io.with_stdout(add => plan.write(show, options.minutes, add))
-}
-
-fn start_show(design: Design, from: Minute?, after: cli.File?, set: Minute?) -> Show {
-  earlier =
-    after else return Show(design, from else panic("there's a --from if there's no --after"))
-  var show = Show.resume(design, end_of_stream(earlier.path()))
-  if set is some(time) { show.set_time(time) }
-  show
-}
-
-fn end_of_stream(file: Path) -> Setup {
-  wall =
-    stream.replay(io.reader(file), (edit running, burst) => running.run(burst, 0, burst.ticks()))
-  wall.setup()
-    else fail Refusal { message: "the earlier stream ends partway through a minute or a move" }
 }
 
 fn write_frames(file: Path?, options: Frames) {
@@ -204,6 +177,7 @@ fn main() -> u8 {
   command = cli.read<Command>("clocks") catch e { return cli.report(e) }
   run(command) catch failure {
     match failure {
+      cli.Error(error) => cli.report(error)
       Mistake(mistake) => report(1, "{mistake}")
       Rejection(rejection) => report(1, "{rejection.flourish}: {rejection.verdict}")
       JumpRejection(jump) =>

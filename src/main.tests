@@ -1,6 +1,8 @@
 // Runs the real main on a simulated machine. Each command's own tests are in commands/.
 import server/scenarios { CommandResult, run_command, write_file }
+import ./design { Design }
 import ./hardware { Count }
+import ./wall { Setup }
 import ./samples {
   flourish_of, lobby, office_wall, plain_flourish, schedule_of, tall_office, wall_with,
 }

@@ -1,13 +1,10 @@
 // These tests are of --from, --after and --set, which `steps` and `plan` share.
 import server/scenarios { CommandResult, read_file, read_file_bytes, run_command, write_file }
 import ../main { resting_stream, with_designs, with_night, with_tall_stream }
-import ../minute { Minute }
 import ../samples {
   flourish_of, long_flourishes, office, office_wall, office_week, plain_flourish, schedule_of,
   tall_office, wall_with,
 }
-import ../stream
-import ../wall { Setup }
 
 test "a stream needs exactly one start" with scenarios {
   with_designs(() => {

@@ -133,7 +133,7 @@ These hold for every design and however long the wall runs, within the limits in
 | With an accepted design, `--after` goes on exactly when the earlier stream has the same size, steps and slack, and ends on the minute, on this design's digits, with no motor partway across its slack. The run starts at that time, with each hand and gear as it was left. | `Wall.setup`, `Show.resume` |
 | `--set` is accepted exactly when the new time's flourish fits, starting from the digits that the wall shows. Passing `check` doesn't promise that. The first minute then lands on the new time, and keeps the rules above. | `Show.set_time`, `Show` |
 | Setting the time changes no hand or gear. Setting the time that was coming anyway is never refused, and changes nothing. | `Show.set_time`, `Show.setup` |
-| `steps` only saves a stream once it has found that `--out` is none of the files that it read. Telling that two names are one file is left to the system, and only tested. | `write_steps` |
+| `steps` only saves a stream once it has found that `--out` is none of the files that it read. Telling that two names are one file is left to the system, and only tested. | `steps.run` |
 | Frames keep pace with the stream. The proved part is that the count of frames never runs ahead of the simulated wall's time. That each frame is really taken, and what it shows, are only tested. | `Camera.watch` |
 
 ## Where the proofs stop

@@ -5,9 +5,10 @@ import system
 import zone
 import ./camera { Camera, FrameRate }
 import ./commands/common { Refusal, read_design }
+import ./commands/interrupt { Interrupted }
 import ./commands/start { Start }
+import ./commands/steps
 import ./frame
-import ./interrupt { Interrupted }
 import ./live
 import ./minute { Minute, minutes_per_day }
 import ./outline { Mistake }
@@ -18,17 +19,11 @@ import ./stream
 
 // Plans and simulates a wall of two-handed dials that spells the time.
 type Command =
-  | check(design: cli.File)            // say whether each flourish always arrives by the minute
-  | steps(design: cli.File, Steps)     // write the stream of pulses for the motors
-  | plan(design: cli.File, Plan)       // list each minute's flourish, and what it costs the motors
+  | check(design: cli.File)  // say whether each flourish always arrives by the minute
+  | steps(design: cli.File, steps.Options)  // write the stream of pulses for the motors
+  | plan(design: cli.File, Plan)  // list each minute's flourish, and what it costs the motors
   | frames(stream: cli.File?, Frames)  // run a step stream, or standard input, on a simulated wall
-  | play(design: cli.File, Play)       // show the wall in the terminal, until Ctrl-C
-
-data Steps {
-  start: start.Options,
-  minutes: Size = 1,  // how long the stream lasts
-  out: cli.File?,     // where to write it, if not to standard output
-}
+  | play(design: cli.File, Play)  // show the wall in the terminal, until Ctrl-C
 
 data Plan {
   start: start.Options,
@@ -50,7 +45,6 @@ type Offset = Duration where it >= 0s, "can't be negative"
 
 Command is cli.Cli
 
-Steps is cli.Cli { out as "-o --out" }
 Frames is cli.Cli { format as "--format" }
 Play is cli.Cli { from as "--from HH:MM" }
 
@@ -66,68 +60,6 @@ fn check(file: Path) -> u8 {
   )
 
   exit_code
-}
-
-fn write_steps(file: Path, options: Steps) {
-  // A stream is never saved over a file that was read to make it.
-  claim before io.save_or_print(target) {
-    if target is some(output) {
-      every io.read_text(input) returned _ { io.is_same_file(input, output) returned false }
-        and every io.reader(input) returned _ { io.is_same_file(input, output) returned false }
-    }
-  }
-
-  claim never uses files except [
-    io.read_text,
-    io.reader,
-    io.Reader.fill,
-    io.stat,
-    io.is_same_file,
-    io.save_or_print,
-  ]
-
-  beginning = Start(options.start)
-  if beginning is :after(_, some(_)) and options.minutes == 0 {
-    fail cli.invalid("clocks", "--set needs at least one minute to land in")
-  }
-
-  out = options.out?.path()
-  if out is some(path) {
-    if io.is_same_file(file, path) {
-      fail Refusal { message: "the stream would overwrite its design" }
-    }
-
-    if beginning is :after(earlier, _) and io.is_same_file(earlier, path) {
-      fail Refusal { message: "the stream would overwrite the earlier stream" }
-    }
-  }
-
-  if out is none and Terminal.is_terminal(:output) {
-    fail Refusal { message: "a step stream is binary, so pipe it or name a file with --out" }
-  }
-
-  var show = beginning.show(read_design(file))
-
-  // A pipe or a device has nothing to clean up, and a write that's stuck there can't be canceled.
-  if out is some(path) and io.stat(path)?.kind is none | some(:file) {
-    interrupt.cancel_at_signal(() => write_stream(edit show, options.minutes, out))
-  } else {
-    write_stream(edit show, options.minutes, out)
-  }
-}
-
-fn write_stream(edit show: Show, minutes: Size, out: Path?) {
-  io.save_or_print(out, add => {
-    var writer = stream.Writer.start(show.setup(), add)
-    for _ in 0..minutes {
-      show.run_minute(burst => {
-        interrupt.stop_if_canceled()
-        writer.write(burst, add)
-      })
-    }
-
-    writer.finish(add)
-  })
 }
 
 fn write_plan(file: Path, options: Plan) {
@@ -160,7 +92,7 @@ fn write_frames(file: Path?, options: Frames) {
 fn run(command: Command) -> u8 {
   match command {
     :check(file) => return check(file.path())
-    :steps(file, options) => write_steps(file.path(), options)
+    :steps(file, options) => steps.run(file.path(), options)
     :plan(file, options) => write_plan(file.path(), options)
     :frames(file, options) => write_frames(file?.path(), options)
     :play(file, options) => live.play(read_design(file.path()), options.from)

@@ -29,6 +29,10 @@ pub fn Start.new(options: Options) -> Start {
   }
 }
 
+pub fn Start.earlier_stream(self) -> Path? {
+  if self is :after(earlier, _) { earlier } else { none }
+}
+
 pub fn Start.show(self, design: Design) -> Show {
   match self {
     :from(minute) => Show(design, minute)

@@ -2,10 +2,12 @@
 import server/scenarios { CommandResult, run_command, write_file }
 import ./design { Design }
 import ./hardware { Count }
-import ./wall { Setup }
+import ./minute { Minute }
 import ./samples {
   flourish_of, lobby, office_wall, plain_flourish, schedule_of, tall_office, wall_with,
 }
+import ./show { Show }
+import ./wall { Setup }
 
 // The machine starts with the designs `lobby`, `small`, `hasty`, which has a flourish that's too
 // fast, and `typo`, which can't be read.

@@ -1,21 +1,27 @@
-// Plays the wall on a terminal, in real time.
+// The `play` command, which plays the wall on a terminal, in real time.
+import cli
 import io
 import system
 import tasks
 import zone { Zone }
-import ./camera { Camera }
-import ./design { Design }
-import ./frame
-import ./minute { Minute }
-import ./show { Show }
-import ./wall { Wall }
+import ../camera { Camera }
+import ../design { Design }
+import ../frame
+import ../minute { Minute }
+import ../show { Show }
+import ../wall { Wall }
+import ./common { Refusal, read_design }
+
+pub data Options {
+  from: Minute?,  // start at this time, and not the local time
+}
+
+pub Options is cli.Cli { from as "--from HH:MM" }
 
 const frame_rate = 25
 const frame_time = 1s / frame_rate
 const clear_screen = "\u{1b}[2J"
 const go_to_top = "\u{1b}[H"
-
-pub data NeedsTerminal { columns: Int, lines: Int }
 
 type TimeSource = local(Zone) | preset(from: Minute, started: MonotonicTime)
 
@@ -31,13 +37,19 @@ fn TimeSource.now(self) -> (Minute, Duration) {
 }
 
 // Runs until the program is interrupted.
-pub fn play(design: Design, from: Minute?) {
+pub fn run(file: Path, options: Options) {
+  design = read_design(file)
+
   // The cursor needs a line of its own, or each frame would scroll.
   (columns, lines) = frame.braille_size(design.face.grid)
   fits = Terminal.size(:output) is :ok(width, height) and width >= columns and height > lines
-  if not fits { fail NeedsTerminal { columns, lines: lines + 1 } }
+  if not fits {
+    fail Refusal {
+      message: "this wall needs a terminal of {columns} columns and {lines + 1} lines",
+    }
+  }
 
-  source: TimeSource = match from {
+  source: TimeSource = match options.from {
     some(minute) => :preset(minute, Clock.monotonic())
     none => :local(zone.local(system.time_zone()))
   }

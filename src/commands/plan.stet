@@ -1,8 +1,28 @@
-// What a run of the show costs the motors.
-import ./show { Show }
+// The `plan` command, which says what a run of the show costs the motors.
+import cli
+import io
+import ../minute { minutes_per_day }
+import ../show { Show }
+import ./common { read_design }
+import ./start { Start }
+
+pub data Options {
+  start: start.Options,
+  minutes: Length = minutes_per_day,  // how long the plan lasts
+}
+
+pub Options is cli.Cli
+
+type Length = Int where it >= 1
+
+pub fn run(design: Path, options: Options) {
+  beginning = Start(options.start)
+  show = beginning.show(read_design(design))
+  io.with_stdout(add => write(show, options.minutes, add))
+}
 
 // Writes a line for each of the show's next minutes, and then three that sum them up.
-pub fn write<E>(take show: Show, minutes: Int, add: fn([u8]) fails E) {
+fn write<E>(take show: Show, minutes: Int, add: fn([u8]) fails E) {
   require minutes > 0
 
   setup = show.setup()

@@ -11,7 +11,7 @@ import ./commands/plan
 import ./commands/play
 import ./commands/steps
 import ./outline { Mistake }
-import ./show { JumpRejection, Mismatch, Rejection }
+import ./show { Mismatch, Rejection }
 import ./stream
 
 // Plans and simulates a wall of two-handed dials that spells the time.
@@ -51,9 +51,7 @@ fn main() -> u8 {
     match failure {
       cli.Error(error) => cli.report(error)
       Mistake(mistake) => report(1, "{mistake}")
-      Rejection(rejection) => report(1, "{rejection.flourish}: {rejection.verdict}")
-      JumpRejection(jump) =>
-        report(1, "{jump.flourish}: {jump.verdict}, when the time is set from {jump.shown}")
+      Rejection(rejection) => report(1, "{rejection}")
       Mismatch(mismatch) => report(1, mismatch.message)
       stream.Damage(damage) => report(1, damage.message)
       Refusal(refusal) => report(1, refusal.message)

@@ -32,7 +32,7 @@ fn expect_time_every_minute(take show: Show, minutes: Int) {
 
 test "a design with a rejected flourish has no show" {
   design = Design.read(wall_with(["land 2s"]) + flourish_of("dash", ["land 1s"]))
-  expect Show(design, at("12:00")) fails Rejection { flourish: "dash", .. }
+  expect Show(design, at("12:00")) fails Rejection { flourish: "dash", set_from: none, .. }
 }
 
 test "hours of reversing through slack leave no error" {
@@ -145,10 +145,10 @@ test "a jump is accepted up to the last step that fits, and a refusal changes no
 
   var hasty = Show(Design.read(text.replace("0.5s", "0.49s")), at("12:03"))
   before = hasty.setup()
-  expect hasty.set_time(at("12:05")) fails JumpRejection {
+  expect hasty.set_time(at("12:05")) fails Rejection {
     flourish: "f",
     verdict: :too_fast(rehearsal.Shortfall { line: 26, column: 5, needed: 25, possible: 24, .. }),
-    ..,
+    set_from: some(_),
   }
 
   expect hasty.setup() == before
@@ -159,8 +159,9 @@ test "a jump is judged on the move that leaves the old digits, even if that isn'
     + "motor 5 1 1 slack 50\n"
     + schedule_with_fallback(["12:01 f"], "land 9s")
   var show = Show(Design.read(text), at("12:06"))
-  expect show.set_time(at("12:01")) fails JumpRejection {
+  expect show.set_time(at("12:01")) fails Rejection {
     verdict: :too_fast(rehearsal.Shortfall { line: 27, needed: 110, possible: 100, .. }),
+    set_from: some(_),
     ..,
   }
 }

@@ -5,7 +5,7 @@ part show_start, proofs/show
 import ./design { Design }
 import ./dial
 import ./face { Shape }
-import ./flourish { Move, Pose }
+import ./flourish { Flourish, Move, Pose }
 import ./hardware { Hardware }
 import ./minute { Leg, Minute }
 import ./motor { Motor }
@@ -51,6 +51,13 @@ pub fn Show.setup(self) -> Setup {
 
 fn Show.leg(self) -> Leg { Leg { from: @shown, to: @minute.next() } }
 
+fn Show.coming_flourish(self) -> read Flourish { @design.flourishes[@design.turn_during(@minute)] }
+
+// The ticks that the wall rests for, until the coming flourish has just enough time left to finish.
+fn Show.coming_rest(self) -> Int {
+  60 * @design.hardware.tick_rate - Int(@coming_flourish().ticks())
+}
+
 spec fn outcome_of(design: Design, leg: Leg, moves: [Move], motors: [Motor]) -> Outcome {
   claim result.motors.size == motors.size and result.pulses.size == motors.size
 
@@ -69,7 +76,7 @@ spec fn Show.outcome(self) -> Outcome {
   outcome_of(@design, @leg(), @design.flourishes[@design.turn_during(@minute)].moves, @motors)
 }
 
-// Runs one minute. The wall rests until its flourish has just enough time left to finish.
+// Runs one minute, which is a rest and then a flourish.
 pub fn Show.run_minute<E>(edit self, emit: fn(Burst) fails E) {
   claim @design == old @design
   claim if succeeds {
@@ -89,8 +96,7 @@ pub fn Show.run_minute<E>(edit self, emit: fn(Burst) fails E) {
 
   // If `emit` fails, the show stays on its minute, since no flourish was judged from anywhere else.
   var motors = copy @motors, sent = @sent
-  (leg, flourish) = (@leg(), @design.flourishes[@design.turn_during(@minute)])
-  rest = 60 * @design.hardware.tick_rate - Int(flourish.ticks())
+  (leg, flourish, rest) = (@leg(), @coming_flourish(), @coming_rest())
   if rest > 0 {
     tape.send(:rest(rest), edit sent, emit)
     proof posed_on_circle(motors, @design.face.spell(leg.from), @design.hardware)
@@ -123,7 +129,7 @@ pub fn Show.run_minute<E>(edit self, emit: fn(Burst) fails E) {
   (@motors, @sent, @minute, @shown) = (motors, sent, leg.to, leg.to)
 }
 
-// Runs a minute and drops its pulses. Nothing calls this. It's here to claim that `run_minute`
+// Runs a minute and drops its pulses. Only a test calls this. It's here to claim that `run_minute`
 // never panics, since a claim on that would also cover whatever each caller does in `emit`.
 pub fn Show.skip_minute(edit self) {
   claim never panics
@@ -141,7 +147,7 @@ pub fn Show.count_minute(edit self) -> Cost {
   claim @motors == (old self).outcome().motors and result.pulses == (old self).outcome().pulses
   claim result.flourish == due.name and result.rest + due.ticks() == 60 * @design.hardware.tick_rate
 
-  (leg, flourish) = (@leg(), @design.flourishes[@design.turn_during(@minute)])
+  (leg, flourish, rest) = (@leg(), @coming_flourish(), @coming_rest())
   var motors = copy @motors, pulses = List.filled(@motors.size, 0)
   for done, move in flourish.moves {
     invariant are_posed(motors, @design.shapes(flourish.pose_after(done), leg), @design.hardware)
@@ -154,12 +160,10 @@ pub fn Show.count_minute(edit self) -> Cost {
     for i, count in movement.turn_motors(@design, leg, move, edit motors) { pulses[i] += count }
   }
 
+  cost = Cost { flourish: flourish.name, pulses, rest }
+
   // Nothing was sent, so the record of what has been starts again from here.
   (@start, @sent) = (proof_only(motors), proof_only(motors.map(_ => Track())))
   (@motors, @minute, @shown) = (motors, leg.to, leg.to)
-  Cost {
-    flourish: flourish.name,
-    pulses,
-    rest: 60 * @design.hardware.tick_rate - Int(flourish.ticks()),
-  }
+  cost
 }

@@ -36,8 +36,9 @@ fn read_term(line: Line, words: [Str]) -> Term {
 }
 
 pub fn Formula.angle(self, grid: Grid, dial: Size) -> Angle {
-  x = F64(dial % grid.columns) - F64(grid.columns - 1) / 2.0
-  y = F64(grid.rows - 1) / 2.0 - F64(dial / grid.columns)
+  place = grid.place_of_dial(dial)
+  x = F64(place.column) - F64(grid.columns + 1) / 2.0
+  y = F64(grid.rows + 1) / 2.0 - F64(place.row)
   var sum = Angle.zero()
   for term in @terms {
     amount = match term.variable {

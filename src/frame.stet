@@ -54,10 +54,11 @@ pub fn braille(wall: Wall, elapsed: Duration) -> Text {
   (width, lines) = braille_size(grid)
   var cells = List.filled(width * (lines - 1), u8(0))
   for motor, heading in headings(wall) {
-    (column, row) = (motor / 2 % grid.columns, motor / 2 / grid.columns)
+    place = grid.place_of_motor(motor)
+    (left, top) = ((place.column - 1) * dial_dots, (place.row - 1) * dial_dots)
     for distance in 0..=hand_dots {
-      x = column * dial_dots + nearest_dot(heading.x * F64(distance))
-      y = row * dial_dots + nearest_dot(heading.y * F64(distance))
+      x = left + nearest_dot(heading.x * F64(distance))
+      y = top + nearest_dot(heading.y * F64(distance))
       cells[y / 4 * width + x / 2] |= dot_bits[y % 4][x % 2]
     }
   }

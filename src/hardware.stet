@@ -14,6 +14,26 @@ pub fn Grid.dials(self) -> Size { @columns * @rows }
 
 pub fn Grid.motors(self) -> Size { 2 * @dials() }
 
+// Where a dial or a motor is, as a designer says it. Columns and rows count from 1 at the top left,
+// and a dial's hands are 1 and 2.
+pub data DialPlace { column: Int, row: Int }
+pub data MotorPlace { column: Int, row: Int, hand: Int }
+
+pub fn Grid.place_of_dial(self, dial: Size) -> DialPlace {
+  DialPlace { column: dial % @columns + 1, row: dial / @columns + 1 }
+}
+
+pub fn Grid.place_of_motor(self, motor: Size) -> MotorPlace {
+  claim @motor_at(result) == motor
+
+  DialPlace { column, row } = @place_of_dial(motor / 2)
+  MotorPlace { column, row, hand: motor % 2 + 1 }
+}
+
+fn Grid.motor_at(self, place: MotorPlace) -> Int {
+  2 * ((place.row - 1) * @columns + place.column - 1) + (place.hand - 1)
+}
+
 pub data Hardware {
   circle: Circle,
   tick_rate: Count,  // Ticks in a second.
@@ -51,9 +71,12 @@ fn read_slack(design: Outline, grid: Grid) -> List<Slack> {
     line = section.heading
     [column, row, hand, "slack", steps] =
       line.words else fail line.mistake("expected 'motor COLUMN ROW HAND slack STEPS'")
-    x = line.whole_number(column, 1, grid.columns) - 1
-    y = line.whole_number(row, 1, grid.rows) - 1
-    motor = 2 * (y * grid.columns + x) + line.whole_number(hand, 1, 2) - 1
+    motor = grid.motor_at(MotorPlace {
+      column: line.whole_number(column, 1, grid.columns),
+      row: line.whole_number(row, 1, grid.rows),
+      hand: line.whole_number(hand, 1, 2),
+    })
+
     if measured.has(motor) { fail line.mistake("this motor is given twice") }
     measured[motor] = u16(line.whole_number(steps, 0, max_count))
   }

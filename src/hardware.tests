@@ -19,6 +19,13 @@ test "a motor can have its own slack" {
   }
 }
 
+test "motors are numbered by row, then column, then hand" {
+  grid = Grid { columns: 3, rows: 2 }
+  (motor, column, row, hand) = each((0, 1, 1, 1), (1, 1, 1, 2), (4, 3, 1, 1), (9, 2, 2, 2))
+  expect grid.place_of_motor(motor) == MotorPlace { column, row, hand }
+  expect grid.motor_at(MotorPlace { column, row, hand }) == motor
+}
+
 test "the gap between pulses is rounded up" { expect two_by_two(settings).pulse_gap() == 4 }
 
 test "a mistake in the settings says what and where" {

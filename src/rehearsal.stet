@@ -3,6 +3,7 @@
 import ./design { Design }
 import ./dial
 import ./flourish { Move, Pose }
+import ./hardware { DialPlace }
 import ./minute { Leg, Minute, whole_day }
 
 // The most pulses that a move can ask of one motor, and where and when it first does.
@@ -118,10 +119,11 @@ pub fn judge_on(design: Design, place: Size, legs: [Leg]) -> Verdict {
     peak = find_peak(design, from, move, if varies { legs } else { legs[..1] })
     possible = move.ticks / design.hardware.pulse_gap()
     if peak.pulses > possible {
+      DialPlace { column, row } = design.face.grid.place_of_dial(peak.dial)
       return :too_fast(Shortfall {
         line: move.line,
-        column: peak.dial % design.face.grid.columns + 1,
-        row: peak.dial / design.face.grid.columns + 1,
+        column,
+        row,
         due: if varies { peak.leg.to } else { none },
         needed: peak.pulses,
         possible,

@@ -35,9 +35,9 @@ fn write<E>(take show: Show, minutes: Int, add: fn([u8]) fails E) {
   }
 
   motor = busiest(pulses)
-  (column, row) = (motor / 2 % setup.grid.columns + 1, motor / 2 / setup.grid.columns + 1)
+  place = setup.grid.place_of_motor(motor)
   add("total {pulses.sum()}\n")
-  add("busiest {column} {row} {motor % 2 + 1} {pulses[motor]}\n")
+  add("busiest {place.column} {place.row} {place.hand} {pulses[motor]}\n")
   add("resting {100 * rest / (minutes * 60 * setup.tick_rate)}%\n")
 }
 

@@ -42,6 +42,8 @@ pub data Hardware {
   slack: List<Slack>,  // For each motor.
 }
 
+pub fn ticks_per_minute(tick_rate: Count) -> Int { 60 * tick_rate }
+
 // Returns the fewest ticks that may separate two pulses of one motor.
 pub fn Hardware.pulse_gap(self) -> Count {
   // The gap keeps to the top speed, and no shorter one would.

@@ -12,9 +12,7 @@ pub fn whole_day() -> List<Minute> {
   List.filled_by(minutes_per_day, since_midnight => Minute { since_midnight })
 }
 
-pub fn Minute.next(self) -> Minute {
-  Minute { since_midnight: (@since_midnight + 1) % minutes_per_day }
-}
+pub fn Minute.next(self) -> Minute { @plus(1) }
 
 pub fn Minute.previous(self) -> Minute {
   claim result.next() == self
@@ -23,6 +21,9 @@ pub fn Minute.previous(self) -> Minute {
 }
 
 pub fn Minute.plus(self, minutes: Size) -> Minute {
+  // Other claims use this too, so they wouldn't notice a slip in it.
+  claim result.since_midnight == (@since_midnight + minutes) % (24 * 60)
+
   Minute { since_midnight: (@since_midnight + minutes) % minutes_per_day }
 }
 

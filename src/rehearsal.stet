@@ -3,7 +3,7 @@
 import ./design { Design }
 import ./dial
 import ./flourish { Move, Pose }
-import ./hardware { DialPlace }
+import ./hardware { DialPlace, ticks_per_minute }
 import ./minute { Leg, Minute, whole_day }
 
 // The most pulses that a move can ask of one motor, and where and when it first does.
@@ -102,7 +102,7 @@ pub fn judge_on(design: Design, place: Size, legs: [Leg]) -> Verdict {
   claim (result is :accepted(_)) == every leg in legs { fits(design, place, leg) }
 
   flourish = design.flourishes[place]
-  if flourish.ticks() > 60 * design.hardware.tick_rate { return :too_long }
+  if flourish.ticks() > ticks_per_minute(design.hardware.tick_rate) { return :too_long }
 
   var percent = 0
   for index, move in flourish.moves {

@@ -6,7 +6,7 @@ import ./design { Design }
 import ./dial
 import ./face { Shape }
 import ./flourish { Flourish, Move, Pose }
-import ./hardware { Hardware }
+import ./hardware { Hardware, ticks_per_minute }
 import ./minute { Leg, Minute }
 import ./motor { Motor }
 import ./movement { Outcome, all_follow, are_posed, has_time, is_dial_posed, outcome_of_move }
@@ -55,7 +55,7 @@ fn Show.coming_flourish(self) -> read Flourish { @design.flourishes[@design.turn
 
 // The ticks that the wall rests for, until the coming flourish has just enough time left to finish.
 fn Show.coming_rest(self) -> Int {
-  60 * @design.hardware.tick_rate - Int(@coming_flourish().ticks())
+  ticks_per_minute(@design.hardware.tick_rate) - Int(@coming_flourish().ticks())
 }
 
 spec fn outcome_of(design: Design, leg: Leg, moves: [Move], motors: [Motor]) -> Outcome {

@@ -14,14 +14,18 @@ pub type Ticks = i32 where 1 <= it <= 60 * 65_535
 // The rows that are made at a time, which keeps them in the processor's cache.
 pub const max_rows = 1024
 
-const lanes = 32
+// A row is made and read a 32-bit word at a time, with a bit for each motor.
+pub const motors_per_word = 32
 
 // The state of as many motors as fill one word of a row.
-data Bank { pulses: [i32; lanes] = [0; lanes], errors: [i32; lanes] = [0; lanes] }
+data Bank {
+  pulses: [i32; motors_per_word] = [0; motors_per_word],
+  errors: [i32; motors_per_word] = [0; motors_per_word],
+}
 
 // Whether the accumulators are as they should be when this many ticks are done.
 spec fn Bank.is_at(self, done: Int, ticks: Ticks) -> Bool {
-  every k in 0..lanes {
+  every k in 0..motors_per_word {
     0 <= @pulses[k] <= ticks and @errors[k] == error_after(done, @pulses[k], ticks)
   }
 }
@@ -38,7 +42,7 @@ pub spec fn gets_pulse(tick: Int, pulses: Int, ticks: Ticks) -> Bool {
 }
 
 // A row has a bit for each motor, lowest first, and is padded to whole 32-bit words.
-pub fn row_size(motors: Size) -> Size { motors.ceil_div(lanes) * 4 }
+pub fn row_size(motors: Size) -> Size { motors.ceil_div(motors_per_word) * 4 }
 
 pub fn has_bit(row: [u8], motor: Size) -> Bool {
   require motor < 8 * row.size
@@ -111,9 +115,11 @@ pub fn interleave<E>(
 
 // Whether the banks hold these motors, and have run for `done` ticks.
 spec fn are_running(banks: [Bank], pulses: [Size], ticks: Ticks, done: Int) -> Bool {
-  banks.size == pulses.size.ceil_div(lanes)
+  banks.size == pulses.size.ceil_div(motors_per_word)
     and (every bank in banks { bank.is_at(done, ticks) })
-    and every motor, count in pulses { banks[motor / lanes].pulses[motor % lanes] == count }
+    and every motor, count in pulses {
+      banks[motor / motors_per_word].pulses[motor % motors_per_word] == count
+    }
 }
 
 fn load_banks(pulses: [Size], ticks: Ticks) -> List<Bank> {
@@ -121,13 +127,13 @@ fn load_banks(pulses: [Size], ticks: Ticks) -> List<Bank> {
 
   claim are_running(result, pulses, ticks, 0)
 
-  var banks = List.filled(pulses.size.ceil_div(lanes), Bank {})
+  var banks = List.filled(pulses.size.ceil_div(motors_per_word), Bank {})
   for motor, count in pulses {
     invariant every bank in banks {
-      every k in 0..lanes { 0 <= bank.pulses[k] <= ticks and bank.errors[k] == 0 }
+      every k in 0..motors_per_word { 0 <= bank.pulses[k] <= ticks and bank.errors[k] == 0 }
     }
 
-    banks[motor / lanes].pulses[motor % lanes] = i32(count)
+    banks[motor / motors_per_word].pulses[motor % motors_per_word] = i32(count)
   }
 
   banks
@@ -159,7 +165,7 @@ fn run_banks(
 
     // A bank leaves the words of the banks before it alone.
     invariant every row in 0..count {
-      every motor in 0..min(lanes * i, pulses.size) {
+      every motor in 0..min(motors_per_word * i, pulses.size) {
         is_set(rows, stride, row, motor) == gets_pulse(done + row, pulses[motor], ticks)
       }
     }
@@ -186,8 +192,8 @@ simd fn Bank.run(
   claim every row in 0..count {
     every motor in 0..8 * stride {
       is_set(rows, stride, row, motor)
-        == if motor / lanes == index {
-          gets_pulse(done + row, @pulses[motor % lanes], ticks)
+        == if motor / motors_per_word == index {
+          gets_pulse(done + row, @pulses[motor % motors_per_word], ticks)
         } else {
           is_set(old rows, stride, row, motor)
         }
@@ -197,12 +203,15 @@ simd fn Bank.run(
   pulses = @pulses
   var errors = @errors
   for row in 0..count {
-    invariant every k in 0..lanes { errors[k] == error_after(done + row, pulses[k], ticks) }
+    invariant every k in 0..motors_per_word {
+      errors[k] == error_after(done + row, pulses[k], ticks)
+    }
+
     invariant every each in 0..count {
       every motor in 0..8 * stride {
         is_set(rows, stride, each, motor)
-          == if each < row and motor / lanes == index {
-            gets_pulse(done + each, pulses[motor % lanes], ticks)
+          == if each < row and motor / motors_per_word == index {
+            gets_pulse(done + each, pulses[motor % motors_per_word], ticks)
           } else {
             is_set(old rows, stride, each, motor)
           }
@@ -210,9 +219,9 @@ simd fn Bank.run(
     }
 
     var word = u32(0)
-    for k in 0..lanes {
+    for k in 0..motors_per_word {
       invariant every j in 0..k { errors[j] == error_after(done + row + 1, pulses[j], ticks) }
-      invariant every j in 0..lanes {
+      invariant every j in 0..motors_per_word {
         has_bit32(word, j) == (j < k and gets_pulse(done + row, pulses[j], ticks))
       }
 
@@ -234,8 +243,8 @@ inline fn store_word(edit rows: [u8], stride: Size, row: Size, index: Size, word
   claim every each in 0..rows.size {
     every motor in 0..8 * stride {
       is_set(rows, stride, each, motor)
-        == if each == row and motor / lanes == index {
-          has_bit32(word, motor % lanes)
+        == if each == row and motor / motors_per_word == index {
+          has_bit32(word, motor % motors_per_word)
         } else {
           is_set(old rows, stride, each, motor)
         }

@@ -19,7 +19,7 @@
 // reader notices one that's damaged, lost or repeated before it acts on it.
 import crc
 import io
-import ./hardware { Count, Grid }
+import ./hardware { Count, Grid, ticks_per_minute }
 import ./minute { Minute, minutes_per_day }
 import ./motor { Motor }
 import ./stepper
@@ -118,7 +118,7 @@ fn Reader.each_burst<S: Source, E>(take self, handle: fn(Burst) fails E) {
   loop {
     match @input.bytes(1)[0] {
       'R' => {
-        ticks = @input.ticks(60 * @setup.tick_rate)
+        ticks = @input.ticks(ticks_per_minute(@setup.tick_rate))
         @input.end_record()
         handle(:rest(ticks))
       }

@@ -3,10 +3,10 @@ part proofs/wall
 
 import ./dial { Circle, Position }
 import ./gear { Direction, Gear }
-import ./hardware { Count, Grid }
-import ./minute { Minute, minutes_per_day }
+import ./hardware { Count, Grid, ticks_per_minute }
+import ./minute { Minute }
 import ./motor { Motor }
-import ./stepper
+import ./stepper { motors_per_word }
 import ./tape { Burst }
 import ./track { Track }
 
@@ -53,16 +53,15 @@ pub fn Wall.setup(self) -> Setup? {
     }
   }
 
-  ticks_per_minute = 60 * @start.tick_rate
-  if @ticks % ticks_per_minute != 0 { return none }
+  one_minute = ticks_per_minute(@start.tick_rate)
+  if @ticks % one_minute != 0 { return none }
 
   var motors = List<Motor>()
   for i, position in @positions() {
     motors.push(Motor { position, slack: @gears[i].slack, direction: try @gears[i].contact() })
   }
 
-  since_midnight = (@start.minute.since_midnight + @ticks / ticks_per_minute) % minutes_per_day
-  Setup { ..@start, minute: Minute { since_midnight }, motors }
+  Setup { ..@start, minute: @start.minute.plus(@ticks / one_minute), motors }
 }
 
 // Whether the gear is where it would be if it had been driven a pulse at a time.
@@ -89,10 +88,10 @@ pub fn Wall.run(edit self, burst: Burst, from: Size, to: Size) {
     return
   }
 
-  for index in 0..@gears.size.ceil_div(32) {
-    first = 32 * index
+  for index in 0..@gears.size.ceil_div(motors_per_word) {
+    first = motors_per_word * index
     counts = count_pulses(rows, directions.size, index, from, to)
-    for motor in first..min(first + 32, @gears.size) {
+    for motor in first..min(first + motors_per_word, @gears.size) {
       invariant every i, gear in @gears {
         if i < motor {
           is_driven((old @gears)[i], burst.track(i)[from..to], gear)
@@ -117,18 +116,24 @@ spec fn pulses_in(rows: [u8], stride: Int, motor: Int, from: Int, to: Int) -> In
   range_list(from, to).count(row => stepper.is_set(rows, stride, row, motor))
 }
 
-// Counts the pulses of the 32 motors in word `index` of each of the rows `from..to`.
-simd fn count_pulses(rows: [u8], stride: Size, index: Size, from: Size, to: Size) -> [u32; 32] {
+// Counts the pulses of the motors in word `index` of each of the rows `from..to`.
+simd fn count_pulses(
+  rows: [u8],
+  stride: Size,
+  index: Size,
+  from: Size,
+  to: Size,
+) -> [u32; motors_per_word] {
   proved require 0 <= to - from <= u32.max_value()
 
-  claim every k in 0..32 {
-    result[k] == pulses_in(rows, stride, 32 * index + k, from, to)
+  claim every k in 0..motors_per_word {
+    result[k] == pulses_in(rows, stride, motors_per_word * index + k, from, to)
   }
 
-  var counts = [u32(0); 32]
+  var counts = [u32(0); motors_per_word]
   for row in from..to {
-    invariant every k in 0..32 {
-      counts[k] == pulses_in(rows, stride, 32 * index + k, from, row)
+    invariant every k in 0..motors_per_word {
+      counts[k] == pulses_in(rows, stride, motors_per_word * index + k, from, row)
     }
 
     word = rows.load_le32(row * stride + 4 * index)
@@ -136,10 +141,15 @@ simd fn count_pulses(rows: [u8], stride: Size, index: Size, from: Size, to: Size
 
     // The operator spares the vector loop an overflow test, and the claim shows that it never
     // wraps.
-    for k in 0..32 {
-      invariant every j in 0..32 {
-        counts[j]
-          == pulses_in(rows, stride, 32 * index + j, from, if j < k { row + 1 } else { row })
+    for k in 0..motors_per_word {
+      invariant every j in 0..motors_per_word {
+        counts[j] == pulses_in(
+          rows,
+          stride,
+          motors_per_word * index + j,
+          from,
+          if j < k { row + 1 } else { row },
+        )
       }
 
       counts[k] = counts[k] +% ((word >> k) & 1)

@@ -1,6 +1,7 @@
 // The `plan` command, which says what a run of the show costs the motors.
 import cli
 import io
+import ../hardware { ticks_per_minute }
 import ../minute { minutes_per_day }
 import ../show { Show }
 import ./common { read_design }
@@ -38,7 +39,7 @@ fn write<E>(take show: Show, minutes: Int, add: fn([u8]) fails E) {
   place = setup.grid.place_of_motor(motor)
   add("total {pulses.sum()}\n")
   add("busiest {place.column} {place.row} {place.hand} {pulses[motor]}\n")
-  add("resting {100 * rest / (minutes * 60 * setup.tick_rate)}%\n")
+  add("resting {100 * rest / (minutes * ticks_per_minute(setup.tick_rate))}%\n")
 }
 
 // Motors are numbered by row, then column, then hand, so a tie goes to the lowest number.

@@ -7,8 +7,8 @@ pub proof fn loaded_bits(rows: [u8], stride: Int, row: Int, index: Int) {
   require 0 <= index, 0 <= at, at + 4 <= rows.size
 
   spec word = rows.load_le32(at)
-  claim every k in 0..32 {
-    has_bit32(word, k) == is_set(rows, stride, row, 32 * index + k)
+  claim every k in 0..motors_per_word {
+    has_bit32(word, k) == is_set(rows, stride, row, motors_per_word * index + k)
   }
 }
 
@@ -31,13 +31,13 @@ proof fn stored_bit(
   require every i in 0..after.size { at <= i < at + 4 or after[i] == before[i] }
 
   claim is_set(after, stride, each, motor)
-    == if each == row and motor / lanes == index {
-      has_bit32(word, motor % lanes)
+    == if each == row and motor / motors_per_word == index {
+      has_bit32(word, motor % motors_per_word)
     } else {
       is_set(before, stride, each, motor)
     }
 
-  if each == row and motor / lanes == index { loaded_bits(after, stride, row, index) }
+  if each == row and motor / motors_per_word == index { loaded_bits(after, stride, row, index) }
 }
 
 proof fn accumulator_keeps_the_remainder(tick: Int, pulses: Int, ticks: Ticks) {

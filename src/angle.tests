@@ -7,7 +7,7 @@ import ./outline { Outline }
 import ./samples { at, flourish_of, lobby, office_wall, schedule_of, small_wall }
 
 fn step_of(degrees: Str, circle: Circle) -> Position {
-  Number.read(Line { number: 1, words: [] }, degrees).degrees().nearest_step(circle)
+  Angle.of_degrees(Number.read(Line { number: 1, words: [] }, degrees)).nearest_step(circle)
 }
 
 test "an angle is rounded to a step within one turn" {

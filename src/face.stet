@@ -1,5 +1,5 @@
 // The designer's digit shapes, and how they're laid out to spell the time.
-import ./angle { Number }
+import ./angle { Angle, Number }
 import ./dial { Circle, Position }
 import ./hardware { Count, Grid, max_count }
 import ./minute { Minute }
@@ -129,8 +129,8 @@ fn read_shapes(design: Outline, circle: Circle) -> Map<Char, Shape> {
     name = read_name(line, word)
     if shapes.has(name) { fail line.mistake("the shape '{name}' is given twice") }
     shapes[name] = [
-      Number.read(line, first).degrees().nearest_step(circle),
-      Number.read(line, second).degrees().nearest_step(circle),
+      Angle.of_degrees(Number.read(line, first)).nearest_step(circle),
+      Angle.of_degrees(Number.read(line, second)).nearest_step(circle),
     ]
   }
 

@@ -49,7 +49,7 @@ pub fn Formula.angle(self, grid: Grid, dial: Size) -> Angle {
       some(:bearing) => bearing(x, y)
     }
 
-    sum = sum.plus(term.factor.degrees(amount))
+    sum = sum.plus(Angle.of_product(term.factor, amount))
   }
 
   sum

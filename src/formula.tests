@@ -16,5 +16,7 @@ test "other text isn't a formula" {
 test "on a wall that's wider than it's tall, the middle can fall between dials" {
   formula = Formula.read(Line { number: 1, words: [] }, ["2", "x", "+", "200", "y"])
   expect List.filled_by(8, dial => formula.angle(Grid { columns: 4, rows: 2 }, dial))
-    == [97.0, 99.0, 101.0, 103.0, -103.0, -101.0, -99.0, -97.0].map(n => Number.one().degrees(n))
+    == [97.0, 99.0, 101.0, 103.0, -103.0, -101.0, -99.0, -97.0].map(
+      n => Angle.of_product(Number.one(), n)
+    )
 }

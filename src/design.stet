@@ -15,8 +15,9 @@ pub data Design { hardware: Hardware, face: Face, flourishes: List<Flourish>, sc
 
 pub fn Design.read(text: Str) -> Design {
   sections = Outline.read(text)
-  layout = Face.read(sections, hardware.read_circle(sections))
-  motors = Hardware.read(sections, layout.grid)
+  circle = hardware.read_circle(sections)
+  layout = Face.read(sections, circle)
+  motors = Hardware.read(sections, circle, layout.grid)
   flourishes = sections.all(:flourish).map(section => Flourish.read(section, layout.grid, motors))
   if flourishes.is_empty() { fail Mistake { line: none, message: "there's no flourish" } }
   Design { hardware: motors, face: layout, flourishes, schedule: Schedule.read(sections) }

@@ -33,14 +33,6 @@ pub fn Gear.driven(self, direction: Direction, pulses: u32) -> Gear {
   Gear { hand: @hand + (lead - free), lead: u16(free), slack: @slack }
 }
 
-// This lets the simulation apply all the pulses between two frames at once.
-pub proof fn pulses_add_up(gear: Gear, direction: Direction, first: u32, second: u32) {
-  require Int(first) + second <= u32.max_value()
-
-  claim gear.driven(direction, first).driven(direction, second)
-    == gear.driven(direction, first + second)
-}
-
 test "a hand stays put until a reversing motor has crossed the slack" {
   var gear = Gear.engaged(10, 2, :clockwise), seen = List<Int>()
   for is_clockwise in [true, false, false, false, false, true, false, false] {

@@ -52,10 +52,13 @@ pub fn Hardware.pulse_gap(self) -> Count {
   @tick_rate.ceil_div(@top_speed)
 }
 
-pub fn Hardware.read(design: Outline, grid: Grid) -> Hardware {
+// This is read on its own, since the face needs it, and the other settings need the face's grid.
+pub fn read_circle(design: Outline) -> Circle { design.whole_number(:steps, 1, max_count) }
+
+pub fn Hardware.read(design: Outline, circle: Circle, grid: Grid) -> Hardware {
   hands = design.only(:hands)
   Hardware {
-    circle: read_circle(design),
+    circle,
     tick_rate: design.whole_number(:ticks, 1, max_count),
     top_speed: design.whole_number(:speed, 1, max_count),
     hands: Hands.from_name(hands.value())
@@ -63,8 +66,6 @@ pub fn Hardware.read(design: Outline, grid: Grid) -> Hardware {
     slack: read_slack(design, grid),
   }
 }
-
-pub fn read_circle(design: Outline) -> Circle { design.whole_number(:steps, 1, max_count) }
 
 fn read_slack(design: Outline, grid: Grid) -> List<Slack> {
   usual = u16(design.whole_number(:slack, 0, max_count))

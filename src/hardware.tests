@@ -1,7 +1,8 @@
 const settings = "steps 720\nticks 1000\nspeed 300\nslack 4\nhands distinct\n"
 
 fn two_by_two(text: Str) -> Hardware {
-  Hardware.read(Outline.read(text), Grid { columns: 2, rows: 2 })
+  design = Outline.read(text)
+  Hardware.read(design, read_circle(design), Grid { columns: 2, rows: 2 })
 }
 
 fn mistake_in(text: Str) -> Text {

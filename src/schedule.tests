@@ -38,7 +38,7 @@ fn plain_times(entry: Entry) -> List<Int> {
   times.chunks(entry.interval).map(chunk => chunk[0])
 }
 
-test "a schedule agrees with a model written from the ticket" (
+test "a schedule agrees with a model that walks round the clock" (
   lines: SampleLines,
   filler_start: Minute?,
 ) {

@@ -1,6 +1,6 @@
 // The controller, which turns a design into pulses, a minute at a time. This file goes through a
-// minute, and show_start.stet has the ways to start.
-part show_start, proofs/show
+// minute. show_start.stet has the ways to start, and show_move.stet turns one move into pulses.
+part show_start, show_move, proofs/show
 
 import ./design { Design }
 import ./dial
@@ -9,8 +9,8 @@ import ./flourish { Flourish, Move, Pose }
 import ./hardware { Hardware, ticks_per_minute }
 import ./minute { Leg, Minute }
 import ./motor { Motor }
-import ./movement { Outcome, all_follow, are_posed, has_time, is_dial_posed, outcome_of_move }
 import ./rehearsal { Verdict }
+import ./stepper { Ticks }
 import ./tape { Burst, Tape }
 import ./track { Track }
 import ./wall { Setup }
@@ -122,7 +122,7 @@ pub fn Show.run_minute<E>(edit self, emit: fn(Burst) fails E) {
 
     spec (motors_before, sent_before) = (motors, sent)
     proof rehearsal_covers(@design, leg, flourish.pose_after(done), move, motors)
-    movement.run_move(@design, leg, move, edit motors, edit sent, emit)
+    run_move(@design, leg, move, edit motors, edit sent, emit)
     proof all_follow_joined(@start, sent_before, motors_before, sent, motors, @design.hardware)
   }
 
@@ -157,7 +157,7 @@ pub fn Show.count_minute(edit self) -> Cost {
       == outcome_of(@design, leg, flourish.moves[..done], @motors)
 
     proof rehearsal_covers(@design, leg, flourish.pose_after(done), move, motors)
-    for i, count in movement.turn_motors(@design, leg, move, edit motors) { pulses[i] += count }
+    for i, count in turn_motors(@design, leg, move, edit motors) { pulses[i] += count }
   }
 
   cost = Cost { flourish: flourish.name, pulses, rest }

@@ -2,7 +2,6 @@ import ./samples {
   at, flourish_of, lobby, schedule_of, schedule_with_fallback, small_wall, wall_with,
 }
 import ./wall { Wall }
-import ./stepper
 
 // The small wall's hands at this many minutes past midnight, worked out without its design.
 fn small_wall_hands(minutes: Int) -> List<List<u16>> {

@@ -1,24 +1,15 @@
 // Turns one move of a flourish into each motor's pulses.
-import ./design { Design }
-import ./dial
-import ./face { Shape }
-import ./flourish { Move }
-import ./hardware { Hardware }
-import ./minute { Leg }
-import ./motor { Motor }
-import ./stepper { Ticks }
-import ./tape { Burst, Tape }
-import ./track { Track }
+part of show
 
 // Whether the pulses that were sent have taken each motor from its start to where it is.
-pub spec fn all_follow(motors: [Motor], start: [Motor], sent: [Track], hardware: Hardware) -> Bool {
+spec fn all_follow(motors: [Motor], start: [Motor], sent: [Track], hardware: Hardware) -> Bool {
   start.size == motors.size and sent.size == motors.size and every i, motor in motors {
     motor.follows(start[i], sent[i], hardware.circle, hardware.pulse_gap())
   }
 }
 
 // Whether these are the hardware's motors, with each dial's hands on its shape.
-pub spec fn are_posed(motors: [Motor], shapes: [Shape], hardware: Hardware) -> Bool {
+spec fn are_posed(motors: [Motor], shapes: [Shape], hardware: Hardware) -> Bool {
   motors.size == 2 * shapes.size
     and have_slack(motors, hardware)
     and every index, shape in shapes { is_dial_posed(motors, index, shape, hardware) }
@@ -29,7 +20,7 @@ spec fn have_slack(motors: [Motor], hardware: Hardware) -> Bool {
     and every i, motor in motors { motor.slack == hardware.slack[i] }
 }
 
-pub spec fn is_dial_posed(motors: [Motor], index: Int, shape: Shape, hardware: Hardware) -> Bool {
+spec fn is_dial_posed(motors: [Motor], index: Int, shape: Shape, hardware: Hardware) -> Bool {
   require 0 <= index, 2 * index + 1 < motors.size
 
   (first, second) = (motors[2 * index], motors[2 * index + 1])
@@ -39,7 +30,7 @@ pub spec fn is_dial_posed(motors: [Motor], index: Int, shape: Shape, hardware: H
 }
 
 // Whether the move has time for both of a dial's hands, from where they really are.
-pub spec fn has_time(design: Design, leg: Leg, move: Move, motors: [Motor], index: Int) -> Bool {
+spec fn has_time(design: Design, leg: Leg, move: Move, motors: [Motor], index: Int) -> Bool {
   require move.to.suits(design.face), motors.size == design.face.grid.motors()
   require 0 <= index < design.face.grid.dials()
 
@@ -71,10 +62,10 @@ spec fn travel_of(design: Design, leg: Leg, move: Move, motors: [Motor], i: Int)
 }
 
 // How some moves leave the motors, and how many pulses each gets.
-pub spec data Outcome { motors: List<Motor>, pulses: List<Int> }
+spec data Outcome { motors: List<Motor>, pulses: List<Int> }
 
 // A move that can't run does nothing, but no Show has one.
-pub spec fn outcome_of_move(design: Design, leg: Leg, move: Move, motors: [Motor]) -> Outcome {
+spec fn outcome_of_move(design: Design, leg: Leg, move: Move, motors: [Motor]) -> Outcome {
   opaque
 
   claim result.motors.size == motors.size and result.pulses.size == motors.size
@@ -93,7 +84,7 @@ pub spec fn outcome_of_move(design: Design, leg: Leg, move: Move, motors: [Motor
 }
 
 // Sends each hand to its place in the move's pose, and returns the pulses that each motor needs.
-pub fn turn_motors(design: Design, leg: Leg, move: Move, edit motors: [Motor]) -> List<Size> {
+fn turn_motors(design: Design, leg: Leg, move: Move, edit motors: [Motor]) -> List<Size> {
   proved require can_run(design, leg, move, motors)
 
   claim are_posed(motors, design.shapes(move.to, leg), design.hardware)
@@ -132,7 +123,7 @@ pub fn turn_motors(design: Design, leg: Leg, move: Move, edit motors: [Motor]) -
 }
 
 // Turns the motors, and sends their pulses spread over the move.
-pub fn run_move<E>(
+fn run_move<E>(
   design: Design,
   leg: Leg,
   move: Move,

@@ -31,7 +31,6 @@ These are the ones that neither SPEC.md nor README.md gives.
 
 ### Motion
 - Without a schedule, flourishes take turns in the order that they're written, beginning again with the first during 00:00.
-- The wall holds the time until a flourish has just long enough left to end on the minute.
 - Exactly half a turn goes clockwise. Slack doesn't count as travel in a pairing. If both pairings need the same travel, the one whose longer journey is shorter wins, and then the one that doesn't trade.
 - Pulses that take up slack are spread over the move with the others, so a reversing hand starts a little late.
 - With `--from`, hand 1 starts on each shape's first angle, and every gear has last turned clockwise. Putting the hands there is the controller's job. Nothing finds them again later, so a pulse that a motor misses is never made up.
